@@ -1,0 +1,13 @@
+// The names by which hosts refer to each other's jobs and resources. Each id says where its owner
+// lives, so a host can address a message without a directory.
+
+pub type HostId = Size
+
+// Jobs are numbered in the order in which they're due to start.
+pub data JobId { number: Size, host: HostId }
+
+pub data ResourceId { number: Size, host: HostId }
+
+// One job's request for one resource. `step` is where the job's script asks for it, which tells a
+// repeated message from a later request by the same job.
+pub data Request { job: JobId, resource: ResourceId, step: Size }
