@@ -1,0 +1,84 @@
+// Hosts whose every message and timer is in a test's hands.
+import ./hosts { Event, Host, Input, Timer }
+import ./ids { HostId, JobId, ResourceId }
+import ./jobs { Step }
+import ./messages { Envelope, Message }
+
+const host_count = 3
+
+// Jobs and resources are dealt out to the hosts in turn. A job is older than those that follow it.
+pub fn job(number: Size) -> JobId { JobId { number, host: number % host_count } }
+pub fn resource(number: Size) -> ResourceId { ResourceId { number, host: number % host_count } }
+
+pub fn lock(number: Size) -> Step { :lock(resource(number)) }
+pub fn unlock(number: Size) -> Step { :unlock(resource(number)) }
+pub const work = Step.work(1s)
+
+pub data Cluster {
+  hosts: List<Host>,
+  in_flight: List<Envelope> = [],
+  timers: List<(HostId, Timer)> = [],
+  events: List<(JobId, Event)> = [],
+}
+
+pub fn Cluster.new() -> Cluster {
+  Cluster { hosts: List.filled_by(host_count, id => Host(id, 1s)) }
+}
+
+fn Cluster.give(edit self, host: HostId, input: Input) {
+  for action in @hosts[host].handle(input) {
+    match action {
+      :send(envelope) => @in_flight.push(envelope)
+      :set_timer(_, timer) => @timers.push((host, timer))
+      :report(id, event) => @events.push((id, event))
+    }
+  }
+}
+
+pub fn Cluster.start(edit self, number: Size, steps: List<Step>) {
+  @give(job(number).host, :start(job(number), steps))
+}
+
+pub fn Cluster.deliver(edit self, envelope: Envelope) {
+  @give(envelope.message.destination(), :receive(envelope))
+}
+
+// Delivers messages in order until there are none left, and returns those that it held back.
+pub fn Cluster.settle_except(edit self, is_held_back: fn(Message) -> Bool) -> List<Envelope> {
+  var held_back = List<Envelope>()
+  while not @in_flight.is_empty() {
+    envelope = @in_flight.remove(0)
+    if is_held_back(envelope.message) { held_back.push(envelope) } else { @deliver(envelope) }
+  }
+
+  held_back
+}
+
+pub fn Cluster.settle(edit self) { _ = @settle_except(_ => false) }
+
+pub fn Cluster.fire(edit self, at: Size) {
+  (host, timer) = @timers.remove(at)
+  @give(host, :timer(timer))
+}
+
+pub fn Cluster.finish_work(edit self, number: Size) {
+  @fire(@timers.find((job(number).host, :work_done(job(number)))) else panic("it isn't working"))
+}
+
+// Fires the retry timer of each host that has set one.
+pub fn Cluster.retry(edit self) {
+  for host in 0..host_count {
+    if @timers.find((host, :retry)) is some(at) { @fire(at) }
+  }
+}
+
+pub fn Cluster.crash_and_restart(edit self, host: HostId) {
+  @timers.retain(((owner, _)) => owner != host)
+  @give(host, :restart)
+}
+
+pub fn Cluster.history(self, number: Size) -> List<Event> {
+  @events.filter_map(((id, event)) => if id == job(number) { event } else { none })
+}
+
+pub fn Cluster.latest(self, number: Size) -> Event? { try @history(number).last() }

@@ -1,0 +1,137 @@
+// The rules that every host follows. A host takes one input at a time and answers with actions. It
+// has no ports, doesn't know the time, and learns of other hosts only from their messages.
+import ./ids { HostId, JobId, Request, ResourceId }
+import ./jobs { Job, Step }
+import ./locks { Lock }
+import ./messages { Envelope, Message }
+
+pub type Timer = work_done(JobId) | retry
+
+pub type Input =
+  | start(JobId, List<Step>)
+  | receive(Envelope)
+  | timer(Timer)
+  | restart  // The host is back after a crash, which canceled its timers.
+
+pub type Action = send(Envelope) | set_timer(Duration, Timer) | report(JobId, Event)
+
+// What a host tells the operator about one of its jobs.
+pub type Event =
+  | started
+  | waiting(ResourceId)
+  | locked(ResourceId)
+  | unlocked(ResourceId)
+  | finished
+
+// A crash loses only what `restart` resets. The rest stands for what a real host would write to
+// disk before it sends anything.
+pub type Host {
+  id: HostId,
+  retry_period: Duration,
+  jobs: Map<JobId, Job> = Map(),  // Those that have started and not ended.
+  locks: Map<ResourceId, Lock> = Map(),
+  unacknowledged_releases: Set<Request> = Set(),
+  is_retry_set: Bool = false,
+}
+
+pub fn Host.new(id: HostId, retry_period: Duration) -> Host { Host { id, retry_period } }
+
+pub fn Host.handle(edit self, input: Input) -> List<Action> {
+  var actions = List<Action>()
+  match input {
+    :start(id, steps) => {
+      @jobs[id] = Job(id, steps)
+      actions.push(:report(id, :started))
+      @run(id, edit actions)
+    }
+    :receive(envelope) => @receive(envelope.message, edit actions)
+    :timer(:work_done(id)) => {
+      @jobs[id].finish_work()
+      @run(id, edit actions)
+    }
+    :timer(:retry) => @retry(edit actions)
+    :restart => @restart(edit actions)
+  }
+
+  actions
+}
+
+fn Host.receive(edit self, message: Message, edit actions: List<Action>) {
+  match message {
+    :acquire(request) => if @locks.get_or_insert(request.resource, Lock()).acquire(request) {
+      actions.push(@send(:grant(request)))
+    }
+    :grant(request) => if edit @jobs.get(request.job) is some(job) and job.accept_grant(request) {
+      actions.push(:report(request.job, :locked(request.resource)))
+      @run(request.job, edit actions)
+    }
+    :release(request) => {
+      next = @locks.get_or_insert(request.resource, Lock()).release(request)
+      if next is some(holder) { actions.push(@send(:grant(holder))) }
+      actions.push(@send(:released(request)))
+    }
+    :released(request) => @unacknowledged_releases.swap_remove(request)
+  }
+}
+
+// Runs the job until it has to wait, has work to do or ends.
+fn Host.run(edit self, id: JobId, edit actions: List<Action>) {
+  loop {
+    match @jobs[id].begin_step() {
+      :acquire(request) => {
+        actions.push(:report(id, :waiting(request.resource)))
+        actions.push(@send(:acquire(request)))
+        return @set_retry(edit actions)
+      }
+      :release(request) => {
+        actions.push(:report(id, :unlocked(request.resource)))
+        @release(request, edit actions)
+      }
+      :work(duration) => return actions.push(:set_timer(duration, :work_done(id)))
+      :finish => {
+        actions.push(:report(id, :finished))
+        return @end(id, edit actions)
+      }
+    }
+  }
+}
+
+fn Host.end(edit self, id: JobId, edit actions: List<Action>) {
+  job = @jobs.swap_remove(id) else panic("only a job that's under way can end")
+  for request in job.held { @release(request, edit actions) }
+}
+
+fn Host.release(edit self, request: Request, edit actions: List<Action>) {
+  @unacknowledged_releases.add(request)
+  actions.push(@send(:release(request)))
+  @set_retry(edit actions)
+}
+
+// Sends again all that may have been lost, and keeps the timer going for as long as there's any.
+fn Host.retry(edit self, edit actions: List<Action>) {
+  var messages = List<Message>()
+  for request in @unacknowledged_releases { messages.push(:release(request)) }
+  for _, job in @jobs {
+    if job.wait is some(request) { messages.push(:acquire(request)) }
+  }
+
+  for message in messages { actions.push(@send(message)) }
+  @is_retry_set = false
+  if not messages.is_empty() { @set_retry(edit actions) }
+}
+
+fn Host.set_retry(edit self, edit actions: List<Action>) {
+  if @is_retry_set { return }
+  @is_retry_set = true
+  actions.push(:set_timer(@retry_period, :retry))
+}
+
+// A job that was working begins that step again.
+fn Host.restart(edit self, edit actions: List<Action>) {
+  @retry(edit actions)
+  for id in @jobs.keys() {
+    if @jobs[id].wait is none { @run(id, edit actions) }
+  }
+}
+
+fn Host.send(self, message: Message) -> Action { :send(Envelope { from: @id, message }) }
