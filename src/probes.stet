@@ -1,0 +1,105 @@
+// How a waiting job treats a probe.
+//
+// A probe goes from a waiting job to the job that it waits for, and on along the chain. It only
+// gets past jobs that are older than its origin, so on a cycle just the youngest job's probe comes
+// home. A probe from a job that's queued behind a cycle never does, as no chain leads back to it.
+//
+// Coming home only suggests a cycle, since the probe saw each wait at a different time, and the
+// first may have ended before the last began. Logical clocks settle it. A probe reaches each job
+// after the tick of its launch. If that job's wait also began no later than that tick, then all the
+// waits were under way at that one tick. That's a real cycle, and it lasts until its youngest job
+// is aborted. If some wait began later, the origin launches another probe. Its clock has passed all
+// of those waits by then, so this one confirms the cycle if they're still there.
+import ./ids { JobId, Request }
+
+// A reading of a host's logical (Lamport) clock. Whatever caused an event has an earlier tick.
+pub type Tick = Size
+
+pub data Probe {
+  origin: Request,  // The wait that launched it.
+  launched: Tick,
+  met_newer_wait: Bool,  // Whether it has passed a wait that began after `launched`.
+}
+
+pub type Verdict =
+  | dropped
+  | stale  // It came home after the wait that launched it had ended.
+  | relayed(Probe)
+  | suspected(Probe)  // It came home unconfirmed, and this is the probe to send next.
+  | confirmed
+
+// The rule that all hosts share: a cycle loses its youngest job.
+fn is_younger(job: JobId, other: JobId) -> Bool { job.number > other.number }
+
+pub type Wait {
+  pub readonly request: Request,
+  pub readonly began: Tick,
+  launched: Tick,                      // When this wait's latest probe was launched.
+  relayed: Map<JobId, Probe> = Map(),  // The latest probe passed on for each other job.
+}
+
+pub fn Wait.new(request: Request, now: Tick) -> Wait { Wait { request, began: now, launched: now } }
+
+fn Wait.own_probe(self) -> Probe {
+  Probe { origin: @request, launched: @launched, met_newer_wait: false }
+}
+
+// The probes to send at each retry. Every job repeats its own hop, because the chance that one
+// probe survives a whole lap of a long cycle is tiny.
+pub fn Wait.probes(self) -> List<Probe> { [@own_probe()] + @relayed.values() }
+
+pub fn Wait.forget_relayed(edit self) { @relayed.clear() }
+
+// Returns another job's probe as it leaves this wait, or none if it stops here.
+fn Wait.pass_on(self, probe: Probe) -> Probe? {
+  if not is_younger(probe.origin.job, @request.job) { return none }
+  Probe { ..probe, met_newer_wait: probe.met_newer_wait or @began > probe.launched }
+}
+
+// Judges a probe that has come by way of a lock that this wait's job holds.
+pub fn Wait.receive(edit self, probe: Probe, now: Tick) -> Verdict {
+  claim @request == old @request and @began == old @began
+  claim (result is :confirmed) == (probe == (old self).own_probe())
+  claim if result is :relayed(next) { (old self).pass_on(probe) == next }
+
+  // Neither another job's probe nor one from another wait of this job can end this wait.
+  claim if result is :confirmed { probe.origin == @request and not probe.met_newer_wait }
+
+  if probe.origin.job != @request.job { return @relay(probe) }
+  if probe.origin != @request { return :stale }
+  if probe.launched != @launched { return :dropped }
+  if not probe.met_newer_wait { return :confirmed }
+
+  @launched = now
+  :suspected(@own_probe())
+}
+
+// A probe is passed on at once only the first time. Otherwise the network's copies would multiply,
+// and a probe from behind a cycle would go round it for as long as it lasted.
+fn Wait.relay(edit self, probe: Probe) -> Verdict {
+  next = @pass_on(probe) else return :dropped
+  origin = probe.origin.job
+  if @relayed.get(origin) is some(known) and known.launched >= probe.launched { return :dropped }
+
+  @relayed[origin] = next
+  :relayed(next)
+}
+
+// What's left of a probe after it has gone through these waits in order.
+spec fn after_passing(waits: [Wait], probe: Probe) -> Probe? {
+  last = waits.last() else return probe
+  last.pass_on(try after_passing(waits[..waits.size - 1], probe))
+}
+
+// However long a chain is, a probe gets through it just if its origin is younger than every job on
+// it, and can still confirm a cycle just if every wait on it began by the time of its launch.
+pub proof fn only_the_youngest_gets_through(waits: [Wait], probe: Probe) {
+  claim (after_passing(waits, probe) is not none)
+    == every wait in waits { wait.request.job.number < probe.origin.job.number }
+  claim if after_passing(waits, probe) is some(arrived) {
+    arrived.origin == probe.origin
+      and arrived.launched == probe.launched
+      and arrived.met_newer_wait
+        == (probe.met_newer_wait or any wait in waits { wait.began > probe.launched })
+  }
+}
