@@ -81,4 +81,19 @@ pub fn Cluster.history(self, number: Size) -> List<Event> {
   @events.filter_map(((id, event)) => if id == job(number) { event } else { none })
 }
 
-pub fn Cluster.latest(self, number: Size) -> Event? { try @history(number).last() }
+// A stale probe may turn up after any event, and changes nothing.
+pub fn Cluster.latest(self, number: Size) -> Event? {
+  try @history(number).last_where(event => event is not :ignored_stale_probe)
+}
+
+// Lets retries and messages take their course, while jobs that are working stay at work.
+pub fn Cluster.let_probes_run(edit self) {
+  for _ in 0..3 {
+    @retry()
+    @settle()
+  }
+}
+
+pub fn Cluster.aborted(self) -> List<Size> {
+  @events.filter_map(((id, event)) => if event is :aborted { id.number } else { none })
+}

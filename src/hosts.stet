@@ -4,6 +4,7 @@ import ./ids { HostId, JobId, Request, ResourceId }
 import ./jobs { Job, Step }
 import ./locks { Lock }
 import ./messages { Envelope, Message }
+import ./probes { Probe, Tick }
 
 pub type Timer = work_done(JobId) | retry
 
@@ -22,12 +23,16 @@ pub type Event =
   | locked(ResourceId)
   | unlocked(ResourceId)
   | finished
+  | suspected_cycle
+  | ignored_stale_probe
+  | aborted
 
 // A crash loses only what `restart` resets. The rest stands for what a real host would write to
 // disk before it sends anything.
 pub type Host {
   id: HostId,
   retry_period: Duration,
+  clock: Tick = 0,
   jobs: Map<JobId, Job> = Map(),  // Those that have started and not ended.
   locks: Map<ResourceId, Lock> = Map(),
   unacknowledged_releases: Set<Request> = Set(),
@@ -37,6 +42,9 @@ pub type Host {
 pub fn Host.new(id: HostId, retry_period: Duration) -> Host { Host { id, retry_period } }
 
 pub fn Host.handle(edit self, input: Input) -> List<Action> {
+  if input is :receive(envelope) { @clock = max(@clock, envelope.sent) }
+  @clock += 1
+
   var actions = List<Action>()
   match input {
     :start(id, steps) => {
@@ -71,13 +79,44 @@ fn Host.receive(edit self, message: Message, edit actions: List<Action>) {
       actions.push(@send(:released(request)))
     }
     :released(request) => @unacknowledged_releases.swap_remove(request)
+    :probe_lock(resource, probe) => if @locks.get(resource)?.holder() is some(holder) {
+      actions.push(@send(:probe_holder(holder, probe)))
+    }
+    :probe_holder(via, probe) => @receive_probe(via, probe, edit actions)
   }
+}
+
+fn Host.receive_probe(edit self, via: Request, probe: Probe, edit actions: List<Action>) {
+  id = via.job
+  edit job = @jobs.get(id) else {
+    if probe.origin.job == id { actions.push(:report(id, :ignored_stale_probe)) }
+    return
+  }
+
+  match job.receive_probe(via, probe, @clock) {
+    :dropped => {}
+    :stale => actions.push(:report(id, :ignored_stale_probe))
+    :relayed(next) => actions.push(@forward(id, next))
+    :suspected(next) => {
+      actions.push(:report(id, :suspected_cycle))
+      actions.push(@forward(id, next))
+    }
+    :confirmed => {
+      actions.push(:report(id, :aborted))
+      @end(id, edit actions)
+    }
+  }
+}
+
+fn Host.forward(self, id: JobId, probe: Probe) -> Action {
+  wait = @jobs[id].wait else panic("only a waiting job forwards probes")
+  @send(:probe_lock(wait.request.resource, probe))
 }
 
 // Runs the job until it has to wait, has work to do or ends.
 fn Host.run(edit self, id: JobId, edit actions: List<Action>) {
   loop {
-    match @jobs[id].begin_step() {
+    match @jobs[id].begin_step(@clock) {
       :acquire(request) => {
         actions.push(:report(id, :waiting(request.resource)))
         actions.push(@send(:acquire(request)))
@@ -99,6 +138,7 @@ fn Host.run(edit self, id: JobId, edit actions: List<Action>) {
 fn Host.end(edit self, id: JobId, edit actions: List<Action>) {
   job = @jobs.swap_remove(id) else panic("only a job that's under way can end")
   for request in job.held { @release(request, edit actions) }
+  if job.wait is some(wait) { @release(wait.request, edit actions) }
 }
 
 fn Host.release(edit self, request: Request, edit actions: List<Action>) {
@@ -108,11 +148,14 @@ fn Host.release(edit self, request: Request, edit actions: List<Action>) {
 }
 
 // Sends again all that may have been lost, and keeps the timer going for as long as there's any.
+// This is also what first sends a wait's probe, so most short waits never send one.
 fn Host.retry(edit self, edit actions: List<Action>) {
   var messages = List<Message>()
   for request in @unacknowledged_releases { messages.push(:release(request)) }
   for _, job in @jobs {
-    if job.wait is some(request) { messages.push(:acquire(request)) }
+    wait = job.wait else continue
+    messages.push(:acquire(wait.request))
+    for probe in wait.probes() { messages.push(:probe_lock(wait.request.resource, probe)) }
   }
 
   for message in messages { actions.push(@send(message)) }
@@ -126,12 +169,15 @@ fn Host.set_retry(edit self, edit actions: List<Action>) {
   actions.push(:set_timer(@retry_period, :retry))
 }
 
-// A job that was working begins that step again.
+// Probes that were passing through are lost, and a job that was working begins that step again.
 fn Host.restart(edit self, edit actions: List<Action>) {
+  for _, edit job in @jobs { job.forget_relayed_probes() }
   @retry(edit actions)
   for id in @jobs.keys() {
     if @jobs[id].wait is none { @run(id, edit actions) }
   }
 }
 
-fn Host.send(self, message: Message) -> Action { :send(Envelope { from: @id, message }) }
+fn Host.send(self, message: Message) -> Action {
+  :send(Envelope { from: @id, sent: @clock, message })
+}

@@ -1,4 +1,4 @@
-import ./cluster { Cluster, lock, resource, unlock, work }
+import ./cluster { Cluster, job, lock, resource, unlock, work }
 
 test "a job runs its script, and its host then falls quiet" {
   var cluster = Cluster()
@@ -72,4 +72,105 @@ test "locks outlast a crash of every host, and the work begins again" {
   cluster.finish_work(0)
   cluster.settle()
   expect cluster.latest(1) == :finished
+}
+
+// Each of these jobs holds the resource with its own number, and waits for the next one's.
+fn Cluster.form_cycle(edit self, members: [Size]) {
+  for at, number in members {
+    @start(number, [lock(number), work, lock(members[(at + 1) % members.size])])
+  }
+
+  @settle()
+  for number in members { @finish_work(number) }
+  @settle()
+}
+
+test "a cycle loses just its youngest job, though every member probes at once" {
+  members: List<Size> = each([0, 1], [0, 3], [0, 1, 2], [2, 1, 0], [4, 0, 5, 2, 3, 1])
+  var cluster = Cluster()
+  cluster.form_cycle(members)
+  cluster.let_probes_run()
+  expect cluster.aborted() == [members.max() else 0]
+  expect members.count(number => cluster.latest(number) == :finished) == members.size - 1
+}
+
+test "two cycles lose a job each" {
+  var cluster = Cluster()
+  cluster.form_cycle([0, 2])
+  cluster.form_cycle([1, 3, 4])
+  cluster.let_probes_run()
+  expect cluster.aborted().sorted() == [2, 4]
+}
+
+test "younger jobs that are queued behind a cycle are spared" {
+  var cluster = Cluster()
+  cluster.form_cycle([0, 1])
+  cluster.start(2, [lock(2), lock(0)])
+  cluster.start(3, [lock(2)])
+  cluster.settle()
+  cluster.let_probes_run()
+  expect cluster.aborted() == [1]
+  expect [0, 2, 3].all(number => cluster.latest(number) == :finished)
+}
+
+test "a cycle is still found after its hosts crash in the middle of a lap" {
+  var cluster = Cluster()
+  cluster.form_cycle([0, 1, 2])
+  cluster.retry()
+  _ = cluster.settle_except(message => is_probe_coming_home(message, 2))
+  for host in 0..3 { cluster.crash_and_restart(host) }
+  cluster.let_probes_run()
+  expect cluster.aborted() == [2]
+}
+
+fn is_probe_coming_home(message: Message, number: Size) -> Bool {
+  message is :probe_holder(via, probe) and via.job == job(number) and probe.origin.job == via.job
+}
+
+test "a stale probe doesn't abort a job that now waits for something else" {
+  var cluster = Cluster()
+  cluster.start(0, [lock(0), work])
+  cluster.start(1, [lock(1), work])
+  cluster.start(2, [lock(0), lock(1)])
+  cluster.settle()
+  cluster.retry()
+  probes = cluster.settle_except(message => message is :probe_lock(_, _))
+
+  // Job 2 gets resource 0, so its own probe, which was after that resource's holder, finds it.
+  cluster.finish_work(0)
+  cluster.settle()
+  for probe in probes { cluster.deliver(probe) }
+  cluster.settle()
+  expect cluster.history(2).last_items(2) == [:waiting(resource(1)), :ignored_stale_probe]
+}
+
+test "a probe that comes home through waits that never overlapped aborts nobody" {
+  // Job 2 waits behind job 1, which is on a cycle with job 0.
+  var cluster = Cluster()
+  cluster.start(0, [lock(0), work, lock(1), lock(2)])
+  cluster.start(1, [lock(1), lock(3), work, lock(0)])
+  cluster.settle()
+  cluster.start(2, [lock(2), lock(3), work])
+  cluster.finish_work(1)
+  cluster.settle()
+  cluster.retry()
+  probes = cluster.settle_except(message => {
+    message is :probe_holder(via, probe) and via.job == job(0) and probe.origin.job == job(2)
+  })
+
+  // Job 1 is aborted, and job 0 goes on to wait for job 2, whose grant is slow to arrive.
+  cluster.finish_work(0)
+  for _ in 0..3 {
+    cluster.retry()
+    _ = cluster.settle_except(message => message is :grant(request) and request.job == job(2))
+  }
+
+  expect cluster.aborted() == [1] and cluster.latest(0) == :waiting(resource(2))
+
+  // The probe has now gone from job 2 by way of 1 and 0 to 2, which is still in the same wait.
+  for probe in probes { cluster.deliver(probe) }
+  cluster.settle()
+  expect cluster.latest(2) == :suspected_cycle
+  cluster.let_probes_run()
+  expect cluster.aborted() == [1] and cluster.latest(2) == :locked(resource(3))
 }

@@ -1,5 +1,6 @@
 // One job, as its own host sees it: where it is in its script, what it holds and what it waits for.
 import ./ids { JobId, Request, ResourceId }
+import ./probes { Probe, Tick, Verdict, Wait }
 
 pub type Step = lock(ResourceId) | unlock(ResourceId) | work(Duration)
 
@@ -12,21 +13,27 @@ pub type Job {
   // The step that's under way. It never goes back, so no two waits have the same request.
   pub readonly step: Size = 0,
   pub readonly held: List<Request> = [],
-  pub readonly wait: Request? = none,
+  pub readonly wait: Wait? = none,
 }
+  claim if @wait is some(wait) { wait.request.job == @id and wait.request.step == @step }
+  claim every method { @id == old @id and @step >= old @step }
 
 pub fn Job.new(id: JobId, take steps: List<Step>) -> Job { Job { id, steps } }
 
+pub fn Job.waits_for(self, request: Request) -> Bool {
+  @wait is some(wait) and wait.request == request
+}
+
 // Starts the current step. An unlock is over at once, and the others last until `accept_grant` or
 // `finish_work`.
-pub fn Job.begin_step(edit self) -> Task {
+pub fn Job.begin_step(edit self, now: Tick) -> Task {
   require @wait is none
 
   step = @steps.get(@step) else return :finish
   match step {
     :lock(resource) => {
       request = Request { job: @id, resource, step: @step }
-      @wait = request
+      @wait = Wait(request, now)
       :acquire(request)
     }
     :unlock(resource) => {
@@ -45,14 +52,41 @@ pub fn Job.finish_work(edit self) {
   @step += 1
 }
 
+fn Job.has_moved_past(self, request: Request) -> Bool {
+  request.job == @id and request.step < @step
+}
+
 // Returns whether the grant ends the job's wait. A late or repeated one doesn't.
 pub fn Job.accept_grant(edit self, request: Request) -> Bool {
-  claim result == (old @wait == request)
+  claim result == (old self).waits_for(request)
   claim @held == if result { old @held + [request] } else { old @held }
+  claim if result { @has_moved_past(request) }
 
-  if @wait != request { return false }
+  if not @waits_for(request) { return false }
   @wait = none
   @held.push(request)
   @step += 1
   true
+}
+
+// Judges a probe that was sent here because the job was thought to hold a lock, by the request
+// `via`.
+pub fn Job.receive_probe(edit self, via: Request, probe: Probe, now: Tick) -> Verdict {
+  // The job is aborted only by its own probe, from the wait that it's still in, come home by way of
+  // a lock that it still holds.
+  claim if result is :confirmed {
+    probe.origin.job == @id and (old self).waits_for(probe.origin) and (old @held).has(via)
+  }
+
+  // Once a wait has ended, its probes are stale for good, whatever the job does next.
+  claim if (old self).has_moved_past(probe.origin) { result is :stale }
+
+  if @has_moved_past(probe.origin) { return :stale }
+  if not @held.has(via) { return :dropped }
+  edit wait = @wait else return :dropped
+  wait.receive(probe, now)
+}
+
+pub fn Job.forget_relayed_probes(edit self) {
+  if edit @wait is some(wait) { wait.forget_relayed() }
 }

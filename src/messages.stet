@@ -1,13 +1,23 @@
 // All that hosts say to each other.
-import ./ids { HostId, Request }
+import ./ids { HostId, Request, ResourceId }
+import ./probes { Probe, Tick }
 
-pub type Message = acquire(Request) | grant(Request) | release(Request) | released(Request)
+// Only a resource's host knows who holds it, so a probe takes two messages to reach the next job.
+pub type Message =
+  | acquire(Request)
+  | grant(Request)
+  | release(Request)
+  | released(Request)
+  | probe_lock(ResourceId, Probe)
+  | probe_holder(Request, Probe)
 
-pub data Envelope { from: HostId, message: Message }
+// Every message carries its sender's clock, since a wait may be caused by a grant or a release.
+pub data Envelope { from: HostId, sent: Tick, message: Message }
 
 pub fn Message.destination(self) -> HostId {
   match self {
     :acquire(request) | :release(request) => request.resource.host
-    :grant(request) | :released(request) => request.job.host
+    :grant(request) | :released(request) | :probe_holder(request, _) => request.job.host
+    :probe_lock(resource, _) => resource.host
   }
 }
