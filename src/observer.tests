@@ -1,0 +1,48 @@
+import ./cluster { job, resource }
+
+// Job n holds resource n, and waits for the resource at place n in the list, if there is one.
+fn watching(wanted: [Size?]) -> Observer {
+  var observer = Observer()
+  for number, wish in wanted {
+    observer.see(job(number), :locked(resource(number)))
+    if wish is some(other) { observer.see(job(number), :waiting(resource(other))) }
+  }
+
+  observer
+}
+
+test "a fair abort is recorded with its cycle" {
+  var observer = watching([1, 0, 0])
+  observer.see(job(1), :aborted)
+  expect observer.broken_cycles[job(1)] == [
+    Edge { waiter: job(1), resource: resource(0), holder: job(0) },
+    Edge { waiter: job(0), resource: resource(1), holder: job(1) },
+  ]
+}
+
+test "aborting a job that's running, queued, or queued behind a cycle is caught" {
+  var observer = watching([1, 0, 0, none, 3])
+  number = each(2, 3, 4)
+  expect observer.see(job(number), :aborted) fails Violation {
+    job: job(number),
+    rule: :abort_on_cycle,
+  }
+}
+
+test "aborting an older job on a cycle is caught" {
+  var observer = watching([1, 0])
+  expect observer.see(job(0), :aborted) fails Violation { rule: :abort_youngest, .. }
+}
+
+test "a second abort for one cycle is caught" {
+  var observer = watching([1, 2, 0])
+  observer.see(job(2), :aborted)
+  expect observer.see(job(1), :aborted) fails Violation { rule: :abort_on_cycle, .. }
+}
+
+test "a resource can be locked again only once its holder has let go" {
+  var observer = watching([none, 0])
+  expect observer.see(job(1), :locked(resource(0))) fails Violation { rule: :one_holder, .. }
+  observer.see(job(0), each(Event.unlocked(resource(0)), :finished))
+  expect observer.see(job(1), :locked(resource(0))) succeeds
+}
