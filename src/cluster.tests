@@ -1,10 +1,10 @@
 // Hosts whose every message and timer is in a test's hands.
 import ./hosts { Event, Host, Input, Timer }
-import ./ids { HostId, JobId, ResourceId }
+import ./ids { HostId, JobId, Request, ResourceId }
 import ./jobs { Step }
 import ./messages { Envelope, Message }
 
-const host_count = 3
+pub const host_count = 3
 
 // Jobs and resources are dealt out to the hosts in turn. A job is older than those that follow it.
 pub fn job(number: Size) -> JobId { JobId { number, host: number % host_count } }
@@ -75,6 +75,14 @@ pub fn Cluster.retry(edit self) {
 pub fn Cluster.crash_and_restart(edit self, host: HostId) {
   @timers.retain(((owner, _)) => owner != host)
   @give(host, :restart)
+}
+
+// Keeps the host busy with inputs that change nothing else, so that its clock runs ahead.
+pub fn Cluster.advance_clock(edit self, host: HostId, ticks: Size) {
+  unknown = Request { job: JobId { number: 999, host }, resource: resource(0), step: 0 }
+  for _ in 0..ticks {
+    @deliver(Envelope { from: host, sent: 0, message: :released(unknown) })
+  }
 }
 
 pub fn Cluster.history(self, number: Size) -> List<Event> {

@@ -1,0 +1,90 @@
+// Runs random jobs against a network that's crueler than the simulator's: any message may be lost,
+// repeated, or kept back for any length of time, and any host may crash between any two inputs.
+import random { Rng }
+import ./cluster { Cluster, host_count, lock, unlock, work }
+import ./jobs { Step }
+import ./messages { Envelope, Message }
+import ./observer { Observer }
+
+// Locks, unlocks and works at random, with so few resources that jobs often deadlock.
+fn random_steps(edit rng: Rng, resource_count: Size) -> List<Step> {
+  var steps = List<Step>(), held = Set<Size>()
+  for _ in 0..rng.between(2, 12) {
+    number = rng.below(resource_count)
+    if held.add(number) {
+      steps.push(lock(number))
+    } else if rng.chance(0.5) {
+      held.swap_remove(number)
+      steps.push(unlock(number))
+    }
+
+    if rng.chance(0.3) { steps.push(work) }
+  }
+
+  steps
+}
+
+// A false cycle is likeliest when a job stays in one wait, and its probes linger, while the jobs
+// ahead of it move on. So the adversary picks on the youngest job's grants and probes.
+fn is_picked_on(message: Message, youngest: Size) -> Bool {
+  match message {
+    :grant(request) => request.job.number == youngest
+    :probe_holder(_, probe) => probe.origin.job.number == youngest
+    else => false
+  }
+}
+
+// Returns how many jobs were aborted.
+fn run_against_adversary(edit rng: Rng) -> Size {
+  job_count = rng.between(2, 7)
+  resource_count = rng.between(2, 7)
+  var cluster = Cluster(), kept_back = List<Envelope>()
+  for host in 0..host_count { cluster.advance_clock(host, rng.below(500)) }
+  for number in 0..job_count {
+    cluster.start(number, random_steps(edit rng, resource_count))
+  }
+
+  for _ in 0..1500 {
+    if rng.chance(0.01) { cluster.crash_and_restart(rng.below(host_count)) }
+    if rng.chance(0.1) and rng.choice(kept_back) is some(envelope) { cluster.deliver(envelope) }
+    if cluster.in_flight.is_empty() or rng.chance(0.03) {
+      if cluster.timers.is_empty() { break }
+      cluster.fire(rng.below(cluster.timers.size))
+      continue
+    }
+
+    envelope = cluster.in_flight.swap_remove(rng.below(cluster.in_flight.size))
+    if is_picked_on(envelope.message, job_count - 1) {
+      if envelope.message is :probe_holder(_, _) { kept_back.push(envelope) }
+      if rng.chance(0.2) { cluster.deliver(envelope) }
+    } else {
+      if rng.chance(0.05) { kept_back.push(envelope) }
+      if rng.chance(0.8) { cluster.deliver(envelope) }
+    }
+  }
+
+  // Once the network behaves, every job has to end, and the hosts have to fall quiet.
+  for _ in 0..1000 {
+    cluster.settle()
+    if not cluster.timers.is_empty() { cluster.fire(0) }
+  }
+
+  expect cluster.in_flight.is_empty() and cluster.timers.is_empty()
+  expect cluster.events.count(((_, event)) => event is :finished | :aborted) == job_count
+
+  var observer = Observer()
+  for (id, event) in cluster.events { expect observer.see(id, event) succeeds }
+  cluster.aborted().size
+}
+
+test "whatever the network does, each abort is fair and every job ends" (seed: u64) {
+  var rng = random.new(seed)
+  _ = run_against_adversary(edit rng)
+}
+
+test "the same holds over many fixed runs, which have plenty of cycles" {
+  set_time_limit(120s)
+  var rng = random.new(1), aborted = 0
+  for _ in 0..10_000 { aborted += run_against_adversary(edit rng) }
+  expect aborted > 5000
+}
