@@ -41,7 +41,35 @@ pub type Host {
 
 pub fn Host.new(id: HostId, retry_period: Duration) -> Host { Host { id, retry_period } }
 
+spec fn are_stamped(actions: [Action], now: Tick) -> Bool {
+  every action in actions {
+    if action is :send(envelope) { envelope.sent == now }
+  }
+}
+
+spec fn abort_nobody(actions: [Action]) -> Bool {
+  every action in actions { action is not :report(_, :aborted) }
+}
+
+spec fn Host.is_confirmed_by(self, id: JobId, probe: Probe) -> Bool {
+  @jobs.get(id) is some(job) and job.waits_for(probe.origin) and not probe.met_newer_wait
+}
+
 pub fn Host.handle(edit self, input: Input) -> List<Action> {
+  // Confirming a cycle relies on the clocks: an effect always has a later tick than its cause.
+  claim @clock > old @clock
+  claim if input is :receive(envelope) { @clock > envelope.sent }
+  claim are_stamped(result, @clock)
+
+  // No timer, crash, other job's probe or probe from another wait ever aborts a job.
+  claim every action in result {
+    if action is :report(id, :aborted) {
+      input is :receive(envelope)
+        and envelope.message is :probe_holder(_, probe)
+        and (old self).is_confirmed_by(id, probe)
+    }
+  }
+
   if input is :receive(envelope) { @clock = max(@clock, envelope.sent) }
   @clock += 1
 
@@ -115,6 +143,9 @@ fn Host.forward(self, id: JobId, probe: Probe) -> Action {
 
 // Runs the job until it has to wait, has work to do or ends.
 fn Host.run(edit self, id: JobId, edit actions: List<Action>) {
+  claim if are_stamped(old actions, @clock) { are_stamped(actions, @clock) }
+  claim if abort_nobody(old actions) { abort_nobody(actions) }
+
   loop {
     match @jobs[id].begin_step(@clock) {
       :acquire(request) => {
@@ -136,6 +167,9 @@ fn Host.run(edit self, id: JobId, edit actions: List<Action>) {
 }
 
 fn Host.end(edit self, id: JobId, edit actions: List<Action>) {
+  claim if are_stamped(old actions, @clock) { are_stamped(actions, @clock) }
+  claim every action in actions { action is not :report(_, _) or (old actions).has(action) }
+
   job = @jobs.swap_remove(id) else panic("only a job that's under way can end")
   for request in job.held { @release(request, edit actions) }
   if job.wait is some(wait) { @release(wait.request, edit actions) }
@@ -171,6 +205,9 @@ fn Host.set_retry(edit self, edit actions: List<Action>) {
 
 // Probes that were passing through are lost, and a job that was working begins that step again.
 fn Host.restart(edit self, edit actions: List<Action>) {
+  claim if are_stamped(old actions, @clock) { are_stamped(actions, @clock) }
+  claim if abort_nobody(old actions) { abort_nobody(actions) }
+
   for _, edit job in @jobs { job.forget_relayed_probes() }
   @retry(edit actions)
   for id in @jobs.keys() {

@@ -78,6 +78,8 @@ pub fn Job.receive_probe(edit self, via: Request, probe: Probe, now: Tick) -> Ve
     probe.origin.job == @id and (old self).waits_for(probe.origin) and (old @held).has(via)
   }
 
+  claim if result is :confirmed { not probe.met_newer_wait }
+
   // Once a wait has ended, its probes are stale for good, whatever the job does next.
   claim if (old self).has_moved_past(probe.origin) { result is :stale }
 
