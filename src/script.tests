@@ -1,0 +1,80 @@
+test "a script with every kind of statement" {
+  workload = parse("""
+    # Two hosts.
+    host east: printer, disk
+    host west  # It has no resources.
+
+    job late on west at 1.5s: lock disk, work 20ms, unlock disk, lock disk
+    job early on east
+    retry 50ms
+    network: loss 2.5%, delay 1ms..9ms
+    link west to east at 1s for 2s: repeat 100%, delay 1m
+    crash east for 1s
+    crash west at 5s
+    """)
+
+  disk = ResourceId { number: 1, host: 0 }
+  steps: List<Step> = [:lock(disk), :work(20ms), :unlock(disk), :lock(disk)]
+  expect workload == Workload {
+    hosts: ["east", "west"],
+    resources: ["printer", "disk"],
+    jobs: [
+      PlannedJob { name: "early", host: 0, start: 0s, steps: [] },
+      PlannedJob { name: "late", host: 1, start: 1500ms, steps },
+    ],
+    conditions: [
+      Condition { faults: [:loss(2.5), :delay(Delay { least: 1ms, most: 9ms })] },
+      Condition {
+        link: (1, 0),
+        period: Period { start: 1s, end: 3s },
+        faults: [:repeat(100.0), :delay(Delay { least: 1m, most: 1m })],
+      },
+    ],
+    crashes: [
+      Crash { host: 0, period: Period { end: 1s } },
+      Crash { host: 1, period: Period { start: 5s } },
+    ],
+    retry_period: 50ms,
+  }
+}
+
+test "jobs that start together keep the order of their lines" {
+  workload = parse("host h\r\njob z on h at 1s\r\njob a on h at 1s\r\njob m on h\r\n")
+  expect workload.jobs.map(job => job.name).join(" ") == "m z a"
+}
+
+fn problem_in(line: Str) -> Text {
+  _ = parse("host a: r\nhost b\njob j on a\n{line}") catch e {
+    return if e.line_number == 4 { e.problem } else { "the wrong line" }
+  }
+
+  "no problem"
+}
+
+test problem_in {
+  "hots c"                                 => "expected host, job, network, link, crash or retry"
+  ": r"                                    => "expected host, job, network, link, crash or retry"
+  "job k: lock r"                          => "expected 'job NAME on HOST [at TIME]: STEP, ...'"
+  "crash a: now"                           => "expected 'crash HOST [at TIME] [for TIME]'"
+  "host a"                                 => "there's already a host named 'a'"
+  "host c: r"                              => "there's already a resource named 'r'"
+  "job j on b"                             => "there's already a job named 'j'"
+  "host c: s t"                            => "a resource's name has to be one word, not 's t'"
+  "host c: s,"                             => "a resource's name has to be one word, not ''"
+  "host \u{1b}c"                           => "the line has a control character"
+  "job k on c"                             => "no earlier line declares the host 'c'"
+  "job k on a: lock s"                     => "no earlier line declares the resource 's'"
+  "job k on a: lock r, lock r"             => "the job already holds 'r'"
+  "job k on a: lock r, unlock r, unlock r" => "the job doesn't hold 'r'"
+  "job k on a: nap"                        => "expected 'lock RESOURCE', 'unlock RESOURCE' or 'work TIME', not 'nap'"
+  "job k on a at -1s"                      => "expected a time in whole milliseconds, such as 20ms or 1.5s, not '-1s'"
+  "retry 5us"                              => "expected a time in whole milliseconds, such as 20ms or 1.5s, not '5us'"
+  "retry 0s"                               => "retry has to be at least 1ms"
+  "network"                                => "expected a colon and at least one fault"
+  "network: fire"                          => "expected 'loss N%', 'repeat N%' or 'delay TIME[..TIME]', not 'fire'"
+  "network: loss 101%"                     => "expected a rate from 0% to 100%, not '101%'"
+  "network: loss nan%"                     => "expected a rate from 0% to 100%, not 'nan%'"
+  "network: delay 2s..1s"                  => "the delay '2s..1s' has to give its shorter time first"
+  "link a to a: loss 1%"                   => "a link joins two different hosts"
+  "crash a until 1s"                       => "expected '[at TIME] [for TIME]', not 'until 1s'"
+}

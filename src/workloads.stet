@@ -1,0 +1,24 @@
+// What an operator's script describes: the hosts, their jobs, and what goes wrong.
+import ./ids { HostId, JobId, ResourceId }
+import ./jobs { Step }
+import ./network { Condition, Period }
+
+pub data PlannedJob { name: Text, host: HostId, start: Duration, steps: List<Step> }
+
+pub data Crash { host: HostId, period: Period }
+
+// An id's number is a position in one of these lists.
+pub data Workload {
+  hosts: List<Text> = [],
+  resources: List<Text> = [],
+  jobs: List<PlannedJob> = [],  // From oldest to youngest.
+  conditions: List<Condition> = [],
+  crashes: List<Crash> = [],
+  retry_period: Duration = 100ms,
+}
+
+pub fn Workload.job_id(self, number: Size) -> JobId { JobId { number, host: @jobs[number].host } }
+
+pub fn Workload.job_name(self, id: JobId) -> Str { @jobs[id.number].name }
+
+pub fn Workload.resource_name(self, id: ResourceId) -> Str { @resources[id.number] }
