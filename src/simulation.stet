@@ -1,0 +1,187 @@
+// Runs a workload in simulated time. It gives the hosts their inputs, carries out their actions,
+// and shows each of their events to the observer.
+import ./hosts { Action, Event, Host, Input, Timer }
+import ./ids { HostId, JobId }
+import ./messages { Envelope }
+import ./network { Network, Traffic }
+import ./observer { Edge, Observer, Violation }
+import ./workloads { Workload }
+
+pub type Happening = job(JobId, Event) | crashed(HostId) | restarted(HostId)
+
+pub type Fate =
+  | not_started
+  | working
+  | waiting(Edge)
+  | finished(at: Duration)
+  | aborted(at: Duration, cycle: List<Edge>)
+
+pub data Outcome {
+  fates: List<Fate>,  // By job number.
+  hosts_down: List<HostId>,
+  traffic: Traffic,
+}
+
+// The observer caught the hosts breaking a rule, which only a bug in them can cause.
+pub data BrokenRule { at: Duration, violation: Violation }
+
+type Occurrence =
+  | start(JobId)
+  | arrive(Envelope)
+  | timer(HostId, crash_count: Size, Timer)
+  | crash(HostId)
+  | restart(HostId)
+
+// Entries that are due together happen in the order in which they were scheduled.
+data Entry { due: Duration, serial: Size, occurrence: Occurrence }
+
+fn is_sooner(a: Entry, b: Entry) -> Bool { (a.due, a.serial) < (b.due, b.serial) }
+
+type Machine {
+  host: Host,
+  outages: Size = 0,  // How many scripted crashes are under way, since they may overlap.
+  crash_count: Size = 0,  // A timer from before the latest crash never fires.
+  delayed_jobs: List<JobId> = [],  // Those that came due while it was down.
+}
+
+fn Machine.is_down(self) -> Bool { @outages > 0 }
+
+type Simulation {
+  workload: read Workload,
+  machines: List<Machine>,
+  network: Network,
+  observer: Observer = Observer(),
+  agenda: Heap<Entry> = Heap(),
+  next_serial: Size = 0,
+  now: Duration = 0s,
+  fates: List<Fate>,
+  ended_count: Size = 0,
+  untold: List<Happening> = [],
+}
+
+// Runs until every job has ended or the time is `until`, and tells `watch` of each thing on the
+// way.
+pub fn run<E>(
+  workload: Workload,
+  seed: u64,
+  until: Duration,
+  watch: fn(Duration, Happening) fails E,
+) -> Outcome {
+  var simulation = Simulation(workload, seed)
+  while simulation.ended_count < workload.jobs.size {
+    entry = simulation.agenda.pop(is_sooner) else break
+    if entry.due >= until { break }
+
+    simulation.now = entry.due
+    simulation.carry_out(entry.occurrence)
+    for happening in replace(edit simulation.untold, []) {
+      watch(entry.due, happening)
+      if happening is :job(id, event) { simulation.record(id, event) }
+    }
+  }
+
+  simulation.outcome()
+}
+
+fn Simulation.new(workload: Workload, seed: u64) -> Simulation {
+  var simulation = Simulation {
+    workload,
+    machines: List.filled_by(workload.hosts.size, id => {
+      Machine { host: Host(id, workload.retry_period) }
+    }),
+    network: Network(workload.conditions, seed),
+    fates: List.filled(workload.jobs.size, Fate.not_started),
+  }
+
+  // Crashes go first, so a host does nothing at the instant when it crashes.
+  for crash in workload.crashes { simulation.schedule(crash.period.start, :crash(crash.host)) }
+  for crash in workload.crashes {
+    if crash.period.end is some(end) { simulation.schedule(end, :restart(crash.host)) }
+  }
+
+  for number, job in workload.jobs {
+    simulation.schedule(job.start, :start(workload.job_id(number)))
+  }
+
+  simulation
+}
+
+fn Simulation.schedule(edit self, delay: Duration, occurrence: Occurrence) {
+  @agenda.push(Entry { due: @now + delay, serial: @next_serial, occurrence }, is_sooner)
+  @next_serial += 1
+}
+
+fn Simulation.carry_out(edit self, occurrence: Occurrence) {
+  match occurrence {
+    :start(id) => @start(id)
+    :arrive(envelope) => {
+      host = envelope.message.destination()
+      if not @machines[host].is_down() { @give(host, :receive(envelope)) }
+    }
+    :timer(host, crash_count, timer) => {
+      if crash_count == @machines[host].crash_count { @give(host, :timer(timer)) }
+    }
+    :crash(host) => {
+      edit machine = @machines[host]
+      if not machine.is_down() { @untold.push(:crashed(host)) }
+      machine.outages += 1
+      machine.crash_count += 1
+    }
+    :restart(host) => {
+      @machines[host].outages -= 1
+      if @machines[host].is_down() { return }
+
+      @untold.push(:restarted(host))
+      @give(host, :restart)
+      for id in replace(edit @machines[host].delayed_jobs, []) { @start(id) }
+    }
+  }
+}
+
+fn Simulation.start(edit self, id: JobId) {
+  if @machines[id.host].is_down() { return @machines[id.host].delayed_jobs.push(id) }
+  @give(id.host, :start(id, @workload.jobs[id.number].steps))
+}
+
+fn Simulation.give(edit self, host: HostId, input: Input) {
+  for action in @machines[host].host.handle(input) { @act(host, action) }
+}
+
+fn Simulation.act(edit self, host: HostId, action: Action) {
+  match action {
+    :send(envelope) => for delay in @network.carry(host, envelope.message.destination(), @now) {
+      @schedule(delay, :arrive(envelope))
+    }
+    :set_timer(delay, timer) => @schedule(delay, :timer(host, @machines[host].crash_count, timer))
+    :report(id, event) => @untold.push(:job(id, event))
+  }
+}
+
+fn Simulation.record(edit self, id: JobId, event: Event) {
+  @observer.see(id, event) catch violation { fail BrokenRule { at: @now, violation } }
+  if event is :started { @fates[id.number] = :working }
+  if event is :finished { @end(id, :finished(@now)) }
+  if event is :aborted { @end(id, :aborted(@now, @observer.broken_cycles[id])) }
+}
+
+fn Simulation.end(edit self, id: JobId, take fate: Fate) {
+  @fates[id.number] = fate
+  @ended_count += 1
+}
+
+fn Simulation.outcome(self) -> Outcome {
+  fates = List.filled_by(@fates.size, number => {
+    if @observer.wait_of(@workload.job_id(number)) is some(edge) {
+      :waiting(edge)
+    } else {
+      @fates[number]
+    }
+  })
+
+  var hosts_down = List<HostId>()
+  for id, machine in @machines {
+    if machine.is_down() { hosts_down.push(id) }
+  }
+
+  Outcome { fates, hosts_down, traffic: @network.traffic }
+}

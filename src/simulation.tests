@@ -1,0 +1,97 @@
+import ./script
+
+fn outcome_of(text: Str, seed: u64 = 1) -> Outcome {
+  run(script.parse(text), seed, 1h, (_, _) => {})
+}
+
+fn aborted_in(outcome: Outcome) -> List<Int> {
+  var numbers = List<Int>()
+  for number, fate in outcome.fates {
+    if fate is :aborted(_, _) { numbers.push(number) }
+  }
+
+  numbers
+}
+
+test "a remote lock takes a round trip, and a local one no time" {
+  outcome = outcome_of("""
+    host a: r
+    host b: s
+    network: delay 10ms
+    job remote on a: lock s, work 5ms
+    job local on a: lock r, work 5ms
+    """)
+  expect outcome.fates == [:finished(25ms), :finished(5ms)]
+}
+
+test "overlapping crashes are one outage, which restarts work and holds back new jobs" {
+  outcome = outcome_of("""
+    host a
+    job busy on a: work 2s
+    job late on a at 1500ms
+    crash a at 1s for 2s
+    crash a at 2s for 3s
+    """)
+  expect outcome.fates == [:finished(7s), :finished(5s)]
+}
+
+test "a work timer from before a short crash doesn't fire" {
+  expect outcome_of("host a\njob j on a: work 2s\ncrash a at 1s for 0s").fates == [:finished(3s)]
+}
+
+test "a host that never returns keeps its locks, and nobody is aborted for it" {
+  outcome = outcome_of("""
+    host a: r
+    host b
+    job holder on b: lock r, work 2s
+    job waiter on a at 1s: lock r
+    job never on b at 3s
+    crash b at 1s
+    """)
+  expect outcome.fates is [:working, :waiting(edge), :not_started] and edge.holder?.number == 0
+  expect outcome.hosts_down == [1]
+}
+
+// The first `size` jobs form a cycle, and as many younger ones queue behind it.
+fn ring(size: Int, faults: Str) -> Text {
+  var text = ""
+  for n in 0..size { text += "host h{n}: r{n}\n" }
+  for n in 0..size {
+    text += "job j{n} on h{n}: lock r{n}, work 1s, lock r{(n + 1) % size}\n"
+  }
+
+  for n in 0..size {
+    text += "job queued{n} on h{(n + 1) % size} at 1ms: lock r{n}\n"
+  }
+
+  text + faults
+}
+
+type RingSize = Int where 2 <= it <= 8
+data Outage { host: u8, start_ms: u16, length_ms: u16 }
+
+test "a cycle loses its youngest job and no other, whatever fails" (
+  size: RingSize,
+  outages: List<Outage>,
+  seed: u64,
+) {
+  // The crashes come after the first locks, or a queued job could take one and prevent the cycle.
+  var faults = "network: loss 30%, repeat 30%, delay 0ms..400ms\n"
+  for outage in outages {
+    faults += "crash h{outage.host % size} at {1 + outage.start_ms % 4000}ms for {outage.length_ms}ms\n"
+  }
+
+  outcome = outcome_of(ring(size, faults), seed)
+  expect aborted_in(outcome) == [size - 1]
+  expect outcome.fates.count(fate => fate is :finished(_)) == 2 * size - 1
+  expect outcome == outcome_of(ring(size, faults), seed)
+}
+
+test "a long cycle is found though most messages are lost" {
+  expect aborted_in(outcome_of(ring(30, "network: loss 70%"))) == [29]
+}
+
+test "a cycle outlasts a partition, and is broken once it heals" {
+  outcome = outcome_of(ring(2, "link h0 to h1 at 1s for 1m: loss 100%"))
+  expect outcome.fates[1] is :aborted(at, _) and 61s <= at < 62s
+}
