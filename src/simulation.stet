@@ -20,7 +20,10 @@ pub data Outcome {
   fates: List<Fate>,  // By job number.
   hosts_down: List<HostId>,
   traffic: Traffic,
+  cut_off: Duration?,  // The time limit, if that's what ended the run.
 }
+
+pub fn Fate.has_ended(self) -> Bool { self is :finished(_) | :aborted(_, _) }
 
 // The observer caught the hosts breaking a rule, which only a bug in them can cause.
 pub data BrokenRule { at: Duration, violation: Violation }
@@ -70,7 +73,7 @@ pub fn run<E>(
   var simulation = Simulation(workload, seed)
   while simulation.ended_count < workload.jobs.size {
     entry = simulation.agenda.pop(is_sooner) else break
-    if entry.due >= until { break }
+    if entry.due >= until { return simulation.outcome(cut_off: until) }
 
     simulation.now = entry.due
     simulation.carry_out(entry.occurrence)
@@ -80,7 +83,7 @@ pub fn run<E>(
     }
   }
 
-  simulation.outcome()
+  simulation.outcome(cut_off: none)
 }
 
 fn Simulation.new(workload: Workload, seed: u64) -> Simulation {
@@ -169,7 +172,7 @@ fn Simulation.end(edit self, id: JobId, take fate: Fate) {
   @ended_count += 1
 }
 
-fn Simulation.outcome(self) -> Outcome {
+fn Simulation.outcome(self, cut_off: Duration?) -> Outcome {
   fates = List.filled_by(@fates.size, number => {
     if @observer.wait_of(@workload.job_id(number)) is some(edge) {
       :waiting(edge)
@@ -183,5 +186,5 @@ fn Simulation.outcome(self) -> Outcome {
     if machine.is_down() { hosts_down.push(id) }
   }
 
-  Outcome { fates, hosts_down, traffic: @network.traffic }
+  Outcome { fates, hosts_down, traffic: @network.traffic, cut_off }
 }

@@ -1,0 +1,79 @@
+// Puts a run into words for the operator.
+import unicode
+import ./observer { Edge }
+import ./simulation { BrokenRule, Fate, Outcome }
+import ./workloads { Workload }
+
+pub fn describe_outcome(workload: Workload, outcome: Outcome) -> Text {
+  var sections = List<Text>()
+  for (at, cycle) in aborts_in_order(outcome) { sections.push(describe_abort(workload, at, cycle)) }
+  sections.push(job_table(workload, outcome))
+  sections.push(totals(workload, outcome))
+  sections.join("\n")
+}
+
+fn aborts_in_order(outcome: Outcome) -> List<(Duration, List<Edge>)> {
+  var aborts = List<(Duration, List<Edge>)>()
+  for fate in outcome.fates {
+    if fate is :aborted(at, cycle) { aborts.push((at, cycle)) }
+  }
+
+  aborts.sort_by(((at, _)) => at)
+  aborts
+}
+
+fn describe_abort(workload: Workload, at: Duration, cycle: [Edge]) -> Text {
+  victim = workload.job_name(cycle[0].waiter)
+  var text = "{victim} was aborted at {at}, as the youngest job on this cycle:\n"
+  for edge in cycle {
+    text += "  {workload.job_name(edge.waiter)} {describe_wait(workload, edge)}\n"
+  }
+
+  text
+}
+
+fn describe_wait(workload: Workload, edge: Edge) -> Text {
+  resource = workload.resource_name(edge.resource)
+  holder = edge.holder else return "waits for {resource}, which no job holds"
+  "waits for {resource}, held by {workload.job_name(holder)}"
+}
+
+fn job_table(workload: Workload, outcome: Outcome) -> Text {
+  var rows: List<List<Text>> = [["JOB", "HOST", "START", "OUTCOME"]]
+  for number, job in workload.jobs {
+    fate = describe_fate(workload, outcome.fates[number])
+    rows.push([job.name, workload.hosts[job.host], "{job.start}", fate])
+  }
+
+  unicode.format_table(rows, [])
+}
+
+fn describe_fate(workload: Workload, fate: Fate) -> Text {
+  match fate {
+    :not_started => "not started"
+    :working => "still has work to do"
+    :waiting(edge) => "still {describe_wait(workload, edge)}"
+    :finished(at) => "finished at {at}"
+    :aborted(at, _) => "aborted at {at}"
+  }
+}
+
+fn totals(workload: Workload, outcome: Outcome) -> Text {
+  finished = outcome.fates.count(fate => fate is :finished(_))
+  aborted = outcome.fates.count(fate => fate is :aborted(_, _))
+  unfinished = outcome.fates.count(fate => not fate.has_ended())
+  traffic = outcome.traffic
+  var text = "Jobs: {finished} finished, {aborted} aborted, {unfinished} unfinished\n"
+  text += "Messages: {traffic.sent} sent, {traffic.lost} lost, {traffic.repeated} repeated\n"
+  if not outcome.hosts_down.is_empty() {
+    text += "Hosts still down: {outcome.hosts_down.map(id => workload.hosts[id]).join(", ")}\n"
+  }
+
+  if outcome.cut_off is some(limit) { text += "Stopped at {limit}, the limit set by --until\n" }
+  text
+}
+
+pub fn describe_broken_rule(workload: Workload, broken: BrokenRule) -> Text {
+  job = workload.job_name(broken.violation.job)
+  "the hosts broke a rule at {broken.at}: {job} {broken.violation.rule.breach}"
+}
