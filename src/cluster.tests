@@ -89,9 +89,9 @@ pub fn Cluster.history(self, number: Size) -> List<Event> {
   @events.filter_map(((id, event)) => if id == job(number) { event } else { none })
 }
 
-// A stale probe may turn up after any event, and changes nothing.
+// Probes that are stale or passing through may turn up after any event, and don't affect the job.
 pub fn Cluster.latest(self, number: Size) -> Event? {
-  try @history(number).last_where(event => event is not :ignored_stale_probe)
+  try @history(number).last_where(event => event is not :ignored_stale_probe | :relayed_probe(_))
 }
 
 // Lets retries and messages take their course, while jobs that are working stay at work.

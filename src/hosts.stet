@@ -23,6 +23,7 @@ pub type Event =
   | locked(ResourceId)
   | unlocked(ResourceId)
   | finished
+  | relayed_probe(origin: JobId)
   | suspected_cycle
   | ignored_stale_probe
   | aborted
@@ -124,7 +125,10 @@ fn Host.receive_probe(edit self, via: Request, probe: Probe, edit actions: List<
   match job.receive_probe(via, probe, @clock) {
     :dropped => {}
     :stale => actions.push(:report(id, :ignored_stale_probe))
-    :relayed(next) => actions.push(@forward(id, next))
+    :relayed(next) => {
+      actions.push(:report(id, :relayed_probe(next.origin.job)))
+      actions.push(@forward(id, next))
+    }
     :suspected(next) => {
       actions.push(:report(id, :suspected_cycle))
       actions.push(@forward(id, next))

@@ -1,4 +1,4 @@
-// deadlock SCRIPT [--seed N] [--until TIME]
+// deadlock SCRIPT [--seed N] [--until TIME] [--trace]
 //
 // Runs a script through the simulator, and reports which jobs were aborted and why.
 import cli
@@ -14,6 +14,7 @@ data Options {
   script: cli.FileOrDash,  // the workload, or - for standard input
   seed: u64 = 1,           // chooses which messages are lost, delayed and repeated
   until: TimeLimit = 10m,  // stop at this simulated time, even if jobs are unfinished
+  trace: Bool,             // first print what each job and probe does, as it happens
 }
 
 type TimeLimit = Duration where it > 0s, "has to be more than 0s"
@@ -47,7 +48,11 @@ fn run(options: Options) -> Exit {
   workload = read_workload(options.script)
   var exit = Exit.all_ended
   io.with_stdout(print => {
-    outcome = simulation.run(workload, options.seed, options.until, (_, _) => {})
+    outcome = simulation.run(workload, options.seed, options.until, (at, happening) => {
+      if options.trace { print(report.trace_line(workload, at, happening)) }
+    })
+
+    if options.trace { print("\n") }
     print(report.describe_outcome(workload, outcome))
     if not outcome.fates.all(fate => fate.has_ended()) { exit = :unfinished }
   }) catch e {

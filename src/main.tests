@@ -1,10 +1,13 @@
 // These tests run the real main on a simulated machine.
 import server/scenarios { CommandResult, run_command, start_command, write_file }
 
-const cycle: [u8] = embed "../examples/cycle.txt"
+const examples = embed "../examples/"
 
 fn with_tool(scene: fn()) {
-  scenarios.run(main, autostart: false, files: [("cycle", cycle.utf8_lossy())], scene)
+  scenarios.run(main, autostart: false, () => {
+    for (name, bytes) in examples { write_file(name, bytes) }
+    scene()
+  })
 }
 
 const pair = """
@@ -54,10 +57,46 @@ test "jobs that can't finish are reported, with exit code 1" with scenarios {
 
 test "a seed gives the same run each time, and another seed another" with scenarios {
   with_tool(() => {
-    first = run_command("cycle --seed 7")
+    first = run_command("cycle.txt --seed 7")
     expect first.exit_code == 0 and first.stdout.starts_with("audit was aborted")
-    expect run_command("cycle --seed 7") == first
-    expect run_command("cycle --seed 8") != first
+    expect run_command("cycle.txt --seed 7") == first
+    expect run_command("cycle.txt --seed 8") != first
+  })
+}
+
+test "the trace shows each lap and crash, and then the same report" with scenarios {
+  with_tool(() => {
+    trace = """
+            0s  a: old starts
+            0s  a: old asks for r
+            0s  b: young starts
+            0s  b: young asks for s
+            0s  a: old locks r
+            0s  b: young locks s
+          10ms  a: old asks for s
+          10ms  b: young asks for r
+          50ms  a: crashes
+          70ms  a: restarts
+         101ms  a: old passes on a probe from young
+         102ms  b: young gets its probe back with the cycle confirmed, and is aborted
+         103ms  a: old locks s
+         103ms  a: old finishes
+      """
+    input = "{pair}\ncrash a at 50ms for 20ms"
+    expect run_command("- --trace", input: input).stdout
+      == "{trace}\n\n{run_command("-", input: input).stdout}"
+  })
+}
+
+test "the examples show a stale probe and a false cycle, and neither costs a job" with scenarios {
+  with_tool(() => {
+    stale = run_command("stale.txt --trace").stdout
+    expect stale.contains("151ms  west: report asks for stock\n   501ms  west: report ignores its")
+    expect stale.contains("Jobs: 3 finished, 0 aborted")
+
+    phantom = run_command("phantom.txt --trace").stdout
+    expect phantom.contains("export gets its probe back, but it met a newer wait")
+    expect phantom.contains("restock was aborted") and phantom.contains("2 finished, 1 aborted")
   })
 }
 
@@ -73,13 +112,13 @@ test "bad input is refused with exit code 2" with scenarios {
     write_file("binary", [u8(0xff)])
     expect run_command("binary")
       == CommandResult { exit_code: 2, stderr: "deadlock: the script isn't UTF-8\n" }
-    expect run_command("cycle --until 0s").exit_code == 2
+    expect run_command("cycle.txt --until 0s").exit_code == 2
   })
 }
 
 test "a reader that goes away ends the tool with 141" with scenarios {
   with_tool(() => {
-    process = start_command("cycle")
+    process = start_command("cycle.txt")
     process.close_output()
     expect process.wait_for_exit(1m) == 141
   })

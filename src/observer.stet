@@ -27,7 +27,7 @@ pub fn Observer.new() -> Observer { Observer {} }
 
 pub fn Observer.see(edit self, job: JobId, event: Event) {
   match event {
-    :started | :suspected_cycle | :ignored_stale_probe => {}
+    :started | :relayed_probe(_) | :suspected_cycle | :ignored_stale_probe => {}
     :waiting(resource) => @wanted[job] = resource
     :locked(resource) => {
       if @holders.has(resource) { fail Violation { job, rule: :one_holder } }

@@ -1,7 +1,8 @@
 // Puts a run into words for the operator.
 import unicode
+import ./hosts { Event }
 import ./observer { Edge }
-import ./simulation { BrokenRule, Fate, Outcome }
+import ./simulation { BrokenRule, Fate, Happening, Outcome }
 import ./workloads { Workload }
 
 pub fn describe_outcome(workload: Workload, outcome: Outcome) -> Text {
@@ -71,6 +72,30 @@ fn totals(workload: Workload, outcome: Outcome) -> Text {
 
   if outcome.cut_off is some(limit) { text += "Stopped at {limit}, the limit set by --until\n" }
   text
+}
+
+pub fn trace_line(workload: Workload, at: Duration, happening: Happening) -> Text {
+  (host, what) = match happening {
+    :job(id, event) => (id.host, "{workload.job_name(id)} {describe_event(workload, event)}")
+    :crashed(id) => (id, "crashes")
+    :restarted(id) => (id, "restarts")
+  }
+
+  "{"{at}".pad_start(8)}  {workload.hosts[host]}: {what}\n"
+}
+
+fn describe_event(workload: Workload, event: Event) -> Text {
+  match event {
+    :started => "starts"
+    :waiting(resource) => "asks for {workload.resource_name(resource)}"
+    :locked(resource) => "locks {workload.resource_name(resource)}"
+    :unlocked(resource) => "unlocks {workload.resource_name(resource)}"
+    :finished => "finishes"
+    :relayed_probe(origin) => "passes on a probe from {workload.job_name(origin)}"
+    :suspected_cycle => "gets its probe back, but it met a newer wait, so sends another"
+    :ignored_stale_probe => "ignores its own probe from a wait that has ended"
+    :aborted => "gets its probe back with the cycle confirmed, and is aborted"
+  }
 }
 
 pub fn describe_broken_rule(workload: Workload, broken: BrokenRule) -> Text {
