@@ -1,0 +1,39 @@
+#!/bin/sh
+# Runs large workloads through the built program, $PROGRAM, on a faulty network.
+set -e
+
+faults='network: loss 10%, repeat 10%, delay 1ms..10ms'
+
+# Prints a cycle of $1 jobs, each on its own host, in which job i waits for job i + $2.
+ring() {
+  awk -v size="$1" -v step="$2" 'BEGIN {
+    for (i = 0; i < size; i++) printf "host h%d: r%d\n", i, i
+    for (i = 0; i < size; i++)
+      printf "job j%d on h%d: lock r%d, work 10ms, lock r%d\n", i, i, i, (i + size + step) % size
+  }'
+  echo "$faults"
+}
+
+ring 1000 1 | "$PROGRAM" - > out
+grep -q '^j999 was aborted' out
+grep -qx 'Jobs: 999 finished, 1 aborted, 0 unfinished' out
+
+# The costliest shape: each job waits for an older one, so every probe travels as far as it can.
+ring 300 -1 | "$PROGRAM" - > out
+grep -q '^j299 was aborted' out
+grep -qx 'Jobs: 299 finished, 1 aborted, 0 unfinished' out
+
+# 50,000 pairs of jobs on 50 hosts. Each pair deadlocks, and a host crashes every second.
+awk 'BEGIN {
+  for (h = 0; h < 50; h++) {
+    printf "host h%d: r%d", h, h
+    for (r = h + 50; r < 100000; r += 50) printf ", r%d", r
+    printf "\n"
+  }
+  for (j = 0; j < 100000; j++)
+    printf "job j%d on h%d at %dms: lock r%d, work 1s, lock r%d\n", j, j % 50, int(j / 2), j, j % 2 ? j - 1 : j + 1
+  for (s = 0; s < 50; s++) printf "crash h%d at %ds for 300ms\n", s, s
+}' > pairs
+echo "$faults" >> pairs
+"$PROGRAM" pairs > out
+grep -qx 'Jobs: 50000 finished, 50000 aborted, 0 unfinished' out
