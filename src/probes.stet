@@ -37,6 +37,11 @@ pub type Wait {
   launched: Tick,                      // When this wait's latest probe was launched.
   relayed: Map<JobId, Probe> = Map(),  // The latest probe passed on for each other job.
 }
+  // A retry never carries an older job's probe past this wait, or hides that the wait is newer.
+  claim every _, probe in @relayed {
+    probe.origin.job.number > @request.job.number
+      and (probe.met_newer_wait or @began <= probe.launched)
+  }
 
 pub fn Wait.new(request: Request, now: Tick) -> Wait { Wait { request, began: now, launched: now } }
 
@@ -60,7 +65,14 @@ fn Wait.pass_on(self, probe: Probe) -> Probe? {
 pub fn Wait.receive(edit self, probe: Probe, now: Tick) -> Verdict {
   claim @request == old @request and @began == old @began
   claim (result is :confirmed) == (probe == (old self).own_probe())
-  claim if result is :relayed(next) { (old self).pass_on(probe) == next }
+  claim if result is :relayed(next) {
+    (old self).pass_on(probe) == next and @relayed.get(probe.origin.job) == next
+  }
+
+  // A probe that can pass is held up only by one from the same job that's at least as recent.
+  claim if (old self).pass_on(probe) is not none {
+    @relayed.get(probe.origin.job) is some(kept) and kept.launched >= probe.launched
+  }
 
   // Neither another job's probe nor one from another wait of this job can end this wait.
   claim if result is :confirmed { probe.origin == @request and not probe.met_newer_wait }
