@@ -15,3 +15,17 @@
 4. A job that isn't on a cycle is never aborted, even if it's queued behind one.
 5. Two jobs never hold the same resource, whatever is lost, repeated, reordered or crashed.
 6. The same script and seed always give the same report.
+
+## Other rules
+- An aborted job releases its locks and doesn't run again.
+- A job that's due while its host is down starts at the restart, and keeps the age that its `at` gives.
+- Crashes of one host that overlap or touch are one outage.
+- A script is refused if a job locks what it holds or unlocks what it doesn't, or if a time isn't a
+  whole number of milliseconds. Hosts, resources and jobs each have their own names, of one word.
+- Where `network` and `link` lines overlap, the later line wins for the faults that it names. What
+  counts is when a message is sent. If there are several `retry` lines, the last wins.
+- A repeated message arrives twice, and each copy has its own delay.
+- A host's messages to itself arrive at once, suffer no faults and aren't counted. One that reaches a
+  host that's down is dropped, but isn't counted as lost.
+- A wait's first probe goes out at its host's next retry, so even a cycle on one host takes that long.
+- A run stops as soon as every job has ended. Nothing happens at the instant of `--until` or after.
