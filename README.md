@@ -68,9 +68,9 @@ src/hosts.stet has the rules, with jobs.stet, locks.stet and probes.stet. The re
 **Proved,** about one host or lock at a time, for every input:
 - A host aborts a job only when it gets an unflagged probe that names the wait that the job is in at
   that moment. A job's step never goes back, so once a wait is granted, its probes stay stale.
-- A job passes on only the probes of younger jobs, never clears the flag, and sets it if its own wait
-  began after the launch. So a probe can get through a chain only if it's from a job that's younger
-  than all of them.
+- A wait accepts for passing on only the probes of younger jobs, never clears the flag, and sets it if
+  it began after the launch itself. So a probe can get through a chain of waits only if it's from a job
+  that's younger than all of them. That the host then sends just those probes is only tested.
 - A host's clock moves past the stamp on each message that it gets, and stamps each that it sends.
 - A lock's queue is in order of arrival, only its holder's release takes the lock from the holder, and
   a request that it has already heard of or released is never queued again.
