@@ -100,6 +100,17 @@ test "the examples show a stale probe and a false cycle, and neither costs a job
   })
 }
 
+test "a second lap round a false cycle costs no job either" with scenarios {
+  with_tool(() => {
+    result = run_command("second_lap.txt --trace")
+    expect result.exit_code == 0
+    expect result.stdout.count("export gets its probe back, but it met a newer wait") == 2
+    expect result.stdout.contains("\nrestock was aborted")
+    expect result.stdout.contains("\nrestock2 was aborted")
+    expect result.stdout.contains("Jobs: 3 finished, 2 aborted")
+  })
+}
+
 test "bad input is refused with exit code 2" with scenarios {
   with_tool(() => {
     expect run_command("x")

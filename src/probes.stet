@@ -34,7 +34,7 @@ fn is_younger(job: JobId, other: JobId) -> Bool { job.number > other.number }
 pub type Wait {
   pub readonly request: Request,
   pub readonly began: Tick,
-  launched: Tick,                      // When this wait's latest probe was launched.
+  pub readonly launched: Tick,         // When this wait's latest probe was launched.
   relayed: Map<JobId, Probe> = Map(),  // The latest probe passed on for each other job.
 }
   // A retry never carries an older job's probe past this wait, or hides that the wait is newer.
@@ -43,7 +43,32 @@ pub type Wait {
       and (probe.met_newer_wait or @began <= probe.launched)
   }
 
-pub fn Wait.new(request: Request, now: Tick) -> Wait { Wait { request, began: now, launched: now } }
+  claim every job, probe in @relayed { probe.origin.job == job }
+
+// Whether the wait sends this probe at each retry. It's the wait's own, or one that it passed on.
+pub spec fn Wait.carries(self, probe: Probe) -> Bool {
+  probe.origin == @request and probe.launched == @launched and not probe.met_newer_wait
+    or @relayed.get(probe.origin.job) == probe
+}
+
+// Whether a probe that comes to this wait as `arrived` may leave it as `sent`.
+pub spec fn Wait.lets_through(self, arrived: Probe, sent: Probe) -> Bool {
+  arrived.origin.job.number > @request.job.number
+    and sent.origin == arrived.origin
+    and sent.launched == arrived.launched
+    and sent.met_newer_wait == (arrived.met_newer_wait or @began > arrived.launched)
+}
+
+// Whether the wait began at this tick, and has only its first probe.
+pub spec fn Wait.is_fresh(self, now: Tick) -> Bool {
+  @began == now and @launched == now and @relayed.is_empty()
+}
+
+pub fn Wait.new(request: Request, now: Tick) -> Wait {
+  claim result.request == request and result.is_fresh(now)
+
+  Wait { request, began: now, launched: now }
+}
 
 fn Wait.own_probe(self) -> Probe {
   Probe { origin: @request, launched: @launched, met_newer_wait: false }
@@ -51,7 +76,11 @@ fn Wait.own_probe(self) -> Probe {
 
 // The probes to send at each retry. Every job repeats its own hop, because the chance that one
 // probe survives a whole lap of a long cycle is tiny.
-pub fn Wait.probes(self) -> List<Probe> { [@own_probe()] + @relayed.values() }
+pub fn Wait.probes(self) -> List<Probe> {
+  claim every probe: Probe { result.has(probe) == @carries(probe) }
+
+  [@own_probe()] + @relayed.values()
+}
 
 pub fn Wait.forget_relayed(edit self) { @relayed.clear() }
 
@@ -67,6 +96,21 @@ pub fn Wait.receive(edit self, probe: Probe, now: Tick) -> Verdict {
   claim (result is :confirmed) == (probe == (old self).own_probe())
   claim if result is :relayed(next) {
     (old self).pass_on(probe) == next and @relayed.get(probe.origin.job) == next
+  }
+
+  // A second lap is dated by the host's clock. With a later date, it would take a wait that began
+  // during the lap for one that was there at its launch.
+  claim @launched == if result is :suspected(_) { now } else { old @launched }
+  claim (result is :suspected(_))
+    == (probe.origin == @request and probe.launched == old @launched and probe.met_newer_wait)
+
+  // The wait takes on no probe but the one that it answers with.
+  claim if result is :suspected(next) { @carries(next) and next.origin == @request }
+  claim if result is :relayed(next) { @carries(next) and @lets_through(probe, next) }
+  claim every other: Probe {
+    if @carries(other) and not (old self).carries(other) {
+      result == :suspected(other) or result == :relayed(other)
+    }
   }
 
   // A probe that can pass is held up only by one from the same job that's at least as recent.

@@ -24,6 +24,7 @@ test "a probe that met a newer wait starts one more lap, however often it comes 
   var older = wait(1, began: 6), younger = wait(2, began: 5)
   first = relayed_by(edit older, younger.own_probe())
   :suspected(second) = younger.receive(first, 8) else panic("it should be suspected")
+  expect second == Probe { origin: younger.request, launched: 8, met_newer_wait: false }
   expect younger.receive(first, 9) == :dropped
   expect younger.receive(relayed_by(edit older, second), 10) == :confirmed
 }
