@@ -16,6 +16,11 @@ pub type Job {
   pub readonly wait: Wait? = none,
 }
   claim if @wait is some(wait) { wait.request.job == @id and wait.request.step == @step }
+  claim every request in @held { request.job == @id and request.step < @step }
+  claim every i in 0..@held.size {
+    every j in 0..i { @held[j] != @held[i] }
+  }
+
   claim every method { @id == old @id and @step >= old @step }
 
 pub fn Job.new(id: JobId, take steps: List<Step>) -> Job { Job { id, steps } }
@@ -28,6 +33,19 @@ pub fn Job.waits_for(self, request: Request) -> Bool {
 // `finish_work`.
 pub fn Job.begin_step(edit self, now: Tick) -> Task {
   require @wait is none
+
+  // A wait is dated by the host's clock. With an earlier date, or a later one for its probe, waits
+  // that never overlapped could pass for a cycle.
+  claim if result is :acquire(request) {
+    @wait is some(wait) and wait.request == request and wait.is_fresh(now)
+  } else {
+    @wait is none
+  }
+
+  claim if result is :release(request) { (old @held).has(request) }
+  claim every request: Request {
+    @held.has(request) == ((old @held).has(request) and result != :release(request))
+  }
 
   step = @steps.get(@step) else return :finish
   match step {
@@ -79,6 +97,9 @@ pub fn Job.receive_probe(edit self, via: Request, probe: Probe, now: Tick) -> Ve
   }
 
   claim if result is :confirmed { not probe.met_newer_wait }
+
+  // A probe that came by way of a lock that the job no longer holds goes no further.
+  claim if result is :relayed(_) | :suspected(_) { @held.has(via) }
 
   // Once a wait has ended, its probes are stale for good, whatever the job does next.
   claim if (old self).has_moved_past(probe.origin) { result is :stale }
