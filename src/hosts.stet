@@ -1,10 +1,12 @@
 // The rules that every host follows. A host takes one input at a time and answers with actions. It
 // has no ports, doesn't know the time, and learns of other hosts only from their messages.
+part promises
+
 import ./ids { HostId, JobId, Request, ResourceId }
 import ./jobs { Job, Step }
 import ./locks { Lock }
 import ./messages { Envelope, Message }
-import ./probes { Probe, Tick }
+import ./probes { Probe, Tick, Wait }
 
 pub type Timer = work_done(JobId) | retry
 
@@ -31,14 +33,22 @@ pub type Event =
 // A crash loses only what `restart` resets. The rest stands for what a real host would write to
 // disk before it sends anything.
 pub type Host {
-  id: HostId,
+  pub readonly id: HostId,
   retry_period: Duration,
-  clock: Tick = 0,
+  pub readonly clock: Tick = 0,
+  started: Set<JobId> = Set(),
   jobs: Map<JobId, Job> = Map(),  // Those that have started and not ended.
   locks: Map<ResourceId, Lock> = Map(),
   unacknowledged_releases: Set<Request> = Set(),
   is_retry_set: Bool = false,
 }
+  claim every id in @started { id.host == @id }
+  claim every id, job in @jobs { job.id == id and @started.has(id) }
+  claim every resource, lock in @locks {
+    resource.host == @id and every request in lock.queue { request.resource == resource }
+  }
+
+  claim every request in @unacknowledged_releases { @has_given_up(request) }
 
 pub fn Host.new(id: HostId, retry_period: Duration) -> Host { Host { id, retry_period } }
 
@@ -48,19 +58,24 @@ spec fn are_stamped(actions: [Action], now: Tick) -> Bool {
   }
 }
 
-spec fn abort_nobody(actions: [Action]) -> Bool {
-  every action in actions { action is not :report(_, :aborted) }
-}
-
 spec fn Host.is_confirmed_by(self, id: JobId, probe: Probe) -> Bool {
   @jobs.get(id) is some(job) and job.waits_for(probe.origin) and not probe.met_newer_wait
 }
 
 pub fn Host.handle(edit self, input: Input) -> List<Action> {
+  require input is not :start(id, _) or (id.host == @id and not @started.has(id))
+  require input is not :receive(envelope) or envelope.message.destination() == @id
+
   // Confirming a cycle relies on the clocks: an effect always has a later tick than its cause.
   claim @clock > old @clock
   claim if input is :receive(envelope) { @clock > envelope.sent }
   claim are_stamped(result, @clock)
+
+  // It grants a lock only to the head of its queue, and releases only what a job has given up. A
+  // probe leaves a lock just as it came, and leaves a job only as that job's wait carries it.
+  claim every action in result {
+    if action is :send(envelope) { envelope.from == @id and @may_send(envelope.message, input) }
+  }
 
   // No timer, crash, other job's probe or probe from another wait ever aborts a job.
   claim every action in result {
@@ -77,6 +92,7 @@ pub fn Host.handle(edit self, input: Input) -> List<Action> {
   var actions = List<Action>()
   match input {
     :start(id, steps) => {
+      @started.add(id)
       @jobs[id] = Job(id, steps)
       actions.push(:report(id, :started))
       @run(id, edit actions)
@@ -94,6 +110,8 @@ pub fn Host.handle(edit self, input: Input) -> List<Action> {
 }
 
 fn Host.receive(edit self, message: Message, edit actions: List<Action>) {
+  proved require message.destination() == @id
+
   match message {
     :acquire(request) => if @locks.get_or_insert(request.resource, Lock()).acquire(request) {
       actions.push(@send(:grant(request)))
@@ -147,10 +165,12 @@ fn Host.forward(self, id: JobId, probe: Probe) -> Action {
 
 // Runs the job until it has to wait, has work to do or ends.
 fn Host.run(edit self, id: JobId, edit actions: List<Action>) {
-  claim if are_stamped(old actions, @clock) { are_stamped(actions, @clock) }
-  claim if abort_nobody(old actions) { abort_nobody(actions) }
+  claim @has_run_on(old self)
+  claim @adds_only_routine(old actions, actions)
 
   loop {
+    invariant @has_run_on(old self) and @adds_only_routine(old actions, actions)
+
     match @jobs[id].begin_step(@clock) {
       :acquire(request) => {
         actions.push(:report(id, :waiting(request.resource)))
@@ -171,8 +191,18 @@ fn Host.run(edit self, id: JobId, edit actions: List<Action>) {
 }
 
 fn Host.end(edit self, id: JobId, edit actions: List<Action>) {
-  claim if are_stamped(old actions, @clock) { are_stamped(actions, @clock) }
-  claim every action in actions { action is not :report(_, _) or (old actions).has(action) }
+  claim @adds_only_routine(old actions, actions)
+  claim @id == old @id and @clock == old @clock and identical(@locks, old @locks)
+  claim identical(@started, old @started)
+  claim every other: JobId {
+    if other == id {
+      not @jobs.has(id)
+    } else {
+      identical(@jobs.get(other), (old @jobs).get(other))
+    }
+  }
+
+  claim every request in old @unacknowledged_releases { @unacknowledged_releases.has(request) }
 
   job = @jobs.swap_remove(id) else panic("only a job that's under way can end")
   for request in job.held { @release(request, edit actions) }
@@ -180,6 +210,8 @@ fn Host.end(edit self, id: JobId, edit actions: List<Action>) {
 }
 
 fn Host.release(edit self, request: Request, edit actions: List<Action>) {
+  proved require @has_given_up(request)
+
   @unacknowledged_releases.add(request)
   actions.push(@send(:release(request)))
   @set_retry(edit actions)
@@ -188,15 +220,30 @@ fn Host.release(edit self, request: Request, edit actions: List<Action>) {
 // Sends again all that may have been lost, and keeps the timer going for as long as there's any.
 // This is also what first sends a wait's probe, so most short waits never send one.
 fn Host.retry(edit self, edit actions: List<Action>) {
+  claim @adds_only_routine(old actions, actions)
+  claim identical(self, Host { ..old self, is_retry_set: @is_retry_set })
+
   var messages = List<Message>()
   for request in @unacknowledged_releases { messages.push(:release(request)) }
-  for _, job in @jobs {
+  for id, job in @jobs {
+    invariant every message in messages { @owes(message) }
+
     wait = job.wait else continue
+    prove @wait_of(id) is some(same) and identical(same, wait)
     messages.push(:acquire(wait.request))
-    for probe in wait.probes() { messages.push(:probe_lock(wait.request.resource, probe)) }
+    for probe in wait.probes() {
+      invariant every message in messages { @owes(message) }
+
+      messages.push(:probe_lock(wait.request.resource, probe))
+    }
   }
 
-  for message in messages { actions.push(@send(message)) }
+  for message in messages {
+    invariant @adds_only_routine(old actions, actions)
+
+    actions.push(@send(message))
+  }
+
   @is_retry_set = false
   if not messages.is_empty() { @set_retry(edit actions) }
 }
@@ -209,8 +256,8 @@ fn Host.set_retry(edit self, edit actions: List<Action>) {
 
 // Probes that were passing through are lost, and a job that was working begins that step again.
 fn Host.restart(edit self, edit actions: List<Action>) {
-  claim if are_stamped(old actions, @clock) { are_stamped(actions, @clock) }
-  claim if abort_nobody(old actions) { abort_nobody(actions) }
+  claim @adds_only_routine(old actions, actions)
+  claim @clock == old @clock
 
   for _, edit job in @jobs { job.forget_relayed_probes() }
   @retry(edit actions)
