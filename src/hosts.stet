@@ -58,10 +58,6 @@ spec fn are_stamped(actions: [Action], now: Tick) -> Bool {
   }
 }
 
-spec fn Host.is_confirmed_by(self, id: JobId, probe: Probe) -> Bool {
-  @jobs.get(id) is some(job) and job.waits_for(probe.origin) and not probe.met_newer_wait
-}
-
 pub fn Host.handle(edit self, input: Input) -> List<Action> {
   require input is not :start(id, _) or (id.host == @id and not @started.has(id))
   require input is not :receive(envelope) or envelope.message.destination() == @id
@@ -77,14 +73,20 @@ pub fn Host.handle(edit self, input: Input) -> List<Action> {
     if action is :send(envelope) { envelope.from == @id and @may_send(envelope.message, input) }
   }
 
-  // No timer, crash, other job's probe or probe from another wait ever aborts a job.
-  claim every action in result {
-    if action is :report(id, :aborted) {
-      input is :receive(envelope)
-        and envelope.message is :probe_holder(_, probe)
-        and (old self).is_confirmed_by(id, probe)
-    }
+  // A confirmed probe aborts its job, and no timer, crash, other job's probe or probe from another
+  // wait ever does.
+  claim every id: JobId {
+    result.has(:report(id, :aborted)) == (old self).is_confirmed_by(id, input)
   }
+
+  claim every id: JobId {
+    if result.has(:report(id, :aborted)) { @started.has(id) and not @jobs.has(id) }
+  }
+
+  claim @id == old @id
+  claim @has_kept_locks(old self, input)
+  claim @has_kept_waits(old self, input)
+  claim @has_kept_probes(old self, input)
 
   if input is :receive(envelope) { @clock = max(@clock, envelope.sent) }
   @clock += 1
@@ -192,6 +194,7 @@ fn Host.run(edit self, id: JobId, edit actions: List<Action>) {
 
 fn Host.end(edit self, id: JobId, edit actions: List<Action>) {
   claim @adds_only_routine(old actions, actions)
+  claim every action in old actions { actions.has(action) }
   claim @id == old @id and @clock == old @clock and identical(@locks, old @locks)
   claim identical(@started, old @started)
   claim every other: JobId {
@@ -257,7 +260,10 @@ fn Host.set_retry(edit self, edit actions: List<Action>) {
 // Probes that were passing through are lost, and a job that was working begins that step again.
 fn Host.restart(edit self, edit actions: List<Action>) {
   claim @adds_only_routine(old actions, actions)
-  claim @clock == old @clock
+  claim @id == old @id and @clock == old @clock
+  claim @has_kept_locks(old self, :restart)
+  claim @has_kept_waits(old self, :restart)
+  claim @has_kept_probes(old self, :restart)
 
   for _, edit job in @jobs { job.forget_relayed_probes() }
   @retry(edit actions)

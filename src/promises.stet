@@ -50,6 +50,69 @@ pub spec fn Input.brings(self, message: Message) -> Bool {
   self is :receive(envelope) and envelope.message == message
 }
 
+// Whether the input is the job's own probe, from the wait that it's in, come home unflagged by way
+// of a lock that it holds.
+pub spec fn Host.is_confirmed_by(self, id: JobId, input: Input) -> Bool {
+  input is :receive(envelope)
+    and envelope.message is :probe_holder(via, probe)
+    and via.job == id
+    and @holds(via)
+    and @wait_of(id) is some(wait)
+    and probe.origin == wait.request
+    and probe.launched == wait.launched
+    and not probe.met_newer_wait
+}
+
+// Whether the job is in the wait that it was in `before`, and holds just what it held then.
+pub spec fn Host.is_still_waiting(self, before: Host, id: JobId) -> Bool {
+  before.wait_of(id) is some(was)
+    and @wait_of(id) is some(wait)
+    and wait.request == was.request
+    and wait.began == was.began
+    and @jobs[id].held == before.jobs[id].held
+}
+
+// A lock stays with a request until that request's release arrives. A job takes a lock only when
+// the grant that it's waiting for arrives, and never takes back what it has given up.
+pub spec fn Host.has_kept_locks(self, before: Host, input: Input) -> Bool {
+  every request: Request {
+    (@has_granted(request) or not before.has_granted(request) or input.brings(:release(request)))
+      and (@has_given_up(request) or not before.has_given_up(request))
+      and if @holds(request) and not before.holds(request) {
+        before.waits_for(request) and input.brings(:grant(request))
+      }
+  }
+}
+
+// Only its grant or a confirmed cycle ends a wait, and a new wait is dated by the clock.
+pub spec fn Host.has_kept_waits(self, before: Host, input: Input) -> Bool {
+  every id: JobId {
+    @is_still_waiting(before, id)
+      or ((if @wait_of(id) is some(wait) { wait.is_fresh(@clock) })
+        and if before.wait_of(id) is some(was) {
+          input.brings(:grant(was.request)) or before.is_confirmed_by(id, input)
+        })
+  }
+}
+
+// A wait carries only the probes that it carried before, one that it has just launched, and one
+// that it has just let through, which came by way of a lock that its job holds.
+pub spec fn Host.has_kept_probes(self, before: Host, input: Input) -> Bool {
+  every id: JobId {
+    every probe: Probe {
+      if @wait_of(id) is some(wait) and wait.carries(probe) {
+        (before.wait_of(id) is some(was) and was.request == wait.request and was.carries(probe))
+          or (probe.origin == wait.request and probe.launched == @clock)
+          or (input is :receive(envelope)
+            and envelope.message is :probe_holder(via, arrived)
+            and via.job == id
+            and @holds(via)
+            and wait.lets_through(arrived, probe))
+      }
+    }
+  }
+}
+
 // Whether the host may do this as it runs its jobs and retries, whatever its input was.
 spec fn Host.is_routine(self, action: Action) -> Bool {
   match action {
