@@ -88,6 +88,47 @@ pub fn Host.handle(edit self, input: Input) -> List<Action> {
   claim @has_kept_waits(old self, input)
   claim @has_kept_probes(old self, input)
 
+  // Whatever a job has asked for is released in the end, and a crash doesn't forget that.
+  claim every request: Request {
+    if (old self).answers_for(request) { @answers_for(request) or input.brings(:released(request)) }
+  }
+
+  // A retry sends all that's owed. So does a restart, apart from probes.
+  claim every message: Message {
+    if (old self).owes(message) {
+      if input is :timer(:retry) or (input is :restart and message is not :probe_lock(_, _)) {
+        @sends(message, result)
+      }
+    }
+  }
+
+  // The timer runs for as long as anything is owed, and is set again once it fires or is canceled.
+  claim if (old self).will_retry() or input is :timer(:retry) | :restart { @will_retry() }
+  claim if @is_retry_set and (not old @is_retry_set or input is :timer(:retry) | :restart) {
+    @has_asked_for_retry(result)
+  }
+
+  // A lock tells its new holder, answers every repeat, and sends each probe on to its holder.
+  claim every request: Request {
+    if @has_granted(request) {
+      if input.brings(:acquire(request)) or not (old self).has_granted(request) {
+        @sends(:grant(request), result)
+      }
+    }
+  }
+
+  claim if input is :receive(envelope) and envelope.message is :release(request) {
+    @sends(:released(request), result) and not @has_granted(request)
+  }
+
+  claim if input is :receive(envelope) and envelope.message is :probe_lock(resource, probe) {
+    every via: Request {
+      if @has_granted(via) and via.resource == resource {
+        @sends(:probe_holder(via, probe), result)
+      }
+    }
+  }
+
   if input is :receive(envelope) { @clock = max(@clock, envelope.sent) }
   @clock += 1
 
@@ -168,10 +209,12 @@ fn Host.forward(self, id: JobId, probe: Probe) -> Action {
 // Runs the job until it has to wait, has work to do or ends.
 fn Host.run(edit self, id: JobId, edit actions: List<Action>) {
   claim @has_run_on(old self)
+  claim @has_dropped_nothing(old self, old actions, actions)
   claim @adds_only_routine(old actions, actions)
 
   loop {
     invariant @has_run_on(old self) and @adds_only_routine(old actions, actions)
+    invariant @has_dropped_nothing(old self, old actions, actions)
 
     match @jobs[id].begin_step(@clock) {
       :acquire(request) => {
@@ -194,7 +237,7 @@ fn Host.run(edit self, id: JobId, edit actions: List<Action>) {
 
 fn Host.end(edit self, id: JobId, edit actions: List<Action>) {
   claim @adds_only_routine(old actions, actions)
-  claim every action in old actions { actions.has(action) }
+  claim @has_dropped_nothing(old self, old actions, actions)
   claim @id == old @id and @clock == old @clock and identical(@locks, old @locks)
   claim identical(@started, old @started)
   claim every other: JobId {
@@ -208,7 +251,12 @@ fn Host.end(edit self, id: JobId, edit actions: List<Action>) {
   claim every request in old @unacknowledged_releases { @unacknowledged_releases.has(request) }
 
   job = @jobs.swap_remove(id) else panic("only a job that's under way can end")
-  for request in job.held { @release(request, edit actions) }
+  for request in job.held {
+    invariant old @is_retry_set or not @is_retry_set or @has_asked_for_retry(actions)
+
+    @release(request, edit actions)
+  }
+
   if job.wait is some(wait) { @release(wait.request, edit actions) }
 }
 
@@ -225,30 +273,62 @@ fn Host.release(edit self, request: Request, edit actions: List<Action>) {
 fn Host.retry(edit self, edit actions: List<Action>) {
   claim @adds_only_routine(old actions, actions)
   claim identical(self, Host { ..old self, is_retry_set: @is_retry_set })
-
-  var messages = List<Message>()
-  for request in @unacknowledged_releases { messages.push(:release(request)) }
-  for id, job in @jobs {
-    invariant every message in messages { @owes(message) }
-
-    wait = job.wait else continue
-    prove @wait_of(id) is some(same) and identical(same, wait)
-    messages.push(:acquire(wait.request))
-    for probe in wait.probes() {
-      invariant every message in messages { @owes(message) }
-
-      messages.push(:probe_lock(wait.request.resource, probe))
-    }
+  claim every message: Message {
+    if @owes(message) { @sends(message, actions) }
   }
 
-  for message in messages {
+  claim @will_retry() and if @is_retry_set { @has_asked_for_retry(actions) }
+
+  messages = @owed_messages()
+  prove every id: JobId {
+    if @wait_of(id) is some(wait) { messages.has(:acquire(wait.request)) }
+  }
+
+  prove every request in @unacknowledged_releases { messages.has(:release(request)) }
+  for done, message in messages {
     invariant @adds_only_routine(old actions, actions)
+    invariant every sent in messages[..done] { @sends(sent, actions) }
 
     actions.push(@send(message))
   }
 
   @is_retry_set = false
   if not messages.is_empty() { @set_retry(edit actions) }
+}
+
+fn Host.owed_messages(self) -> List<Message> {
+  claim every message in result { @owes(message) }
+  claim every message: Message {
+    if @owes(message) { result.has(message) }
+  }
+
+  var messages = List<Message>()
+  for request in @unacknowledged_releases { messages.push(:release(request)) }
+  for id, job in @jobs {
+    invariant every message in messages { @owes(message) }
+    invariant every request in @unacknowledged_releases { messages.has(:release(request)) }
+    invariant every other: JobId {
+      if not _rest.has(other) and @wait_of(other) is some(wait) { has_all_for(wait, messages) }
+    }
+
+    wait = job.wait else continue
+    prove @wait_of(id) is some(same) and identical(same, wait)
+    spec earlier = messages
+    messages.push(:acquire(wait.request))
+    probes = wait.probes()
+    for done, probe in probes {
+      invariant every message in messages { @owes(message) }
+      invariant every message in earlier { messages.has(message) }
+      invariant messages.has(:acquire(wait.request))
+      invariant every sent in probes[..done] {
+        messages.has(:probe_lock(wait.request.resource, sent))
+      }
+
+      messages.push(:probe_lock(wait.request.resource, probe))
+    }
+  }
+
+  messages
 }
 
 fn Host.set_retry(edit self, edit actions: List<Action>) {
@@ -264,6 +344,13 @@ fn Host.restart(edit self, edit actions: List<Action>) {
   claim @has_kept_locks(old self, :restart)
   claim @has_kept_waits(old self, :restart)
   claim @has_kept_probes(old self, :restart)
+  claim identical(@locks, old @locks)
+  claim every request: Request { @answers_for(request) or not (old self).answers_for(request) }
+  claim every message: Message {
+    if (old self).owes(message) and message is not :probe_lock(_, _) { @sends(message, actions) }
+  }
+
+  claim @will_retry() and if @is_retry_set { @has_asked_for_retry(actions) }
 
   for _, edit job in @jobs { job.forget_relayed_probes() }
   @retry(edit actions)

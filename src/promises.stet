@@ -113,6 +113,40 @@ pub spec fn Host.has_kept_probes(self, before: Host, input: Input) -> Bool {
   }
 }
 
+// The request may be in a lock's queue, and this host has yet to get it out again.
+spec fn Host.answers_for(self, request: Request) -> Bool {
+  @waits_for(request) or @holds(request) or @owes(:release(request))
+}
+
+spec fn Host.sends(self, message: Message, actions: [Action]) -> Bool {
+  actions.has(:send(Envelope { from: @id, sent: @clock, message }))
+}
+
+spec fn has_all_for(wait: Wait, messages: [Message]) -> Bool {
+  messages.has(:acquire(wait.request)) and every probe: Probe {
+    if wait.carries(probe) { messages.has(:probe_lock(wait.request.resource, probe)) }
+  }
+}
+
+// The retry timer is set, or there's nothing to send again.
+spec fn Host.will_retry(self) -> Bool {
+  @is_retry_set
+    or (@unacknowledged_releases.is_empty() and every id: JobId { @wait_of(id) is none })
+}
+
+spec fn Host.has_asked_for_retry(self, actions: [Action]) -> Bool {
+  actions.has(:set_timer(@retry_period, :retry))
+}
+
+// Whether it has dropped no request and no action since `before`, and has set the timer if need be.
+spec fn Host.has_dropped_nothing(self, before: Host, earlier: [Action], actions: [Action]) -> Bool {
+  @retry_period == before.retry_period
+    and every action in earlier { actions.has(action) }
+    and every request: Request { @answers_for(request) or not before.answers_for(request) }
+    and (@will_retry() or not before.will_retry())
+    and (before.is_retry_set or not @is_retry_set or @has_asked_for_retry(actions))
+}
+
 // Whether the host may do this as it runs its jobs and retries, whatever its input was.
 spec fn Host.is_routine(self, action: Action) -> Bool {
   match action {
