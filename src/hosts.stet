@@ -87,6 +87,7 @@ pub fn Host.handle(edit self, input: Input) -> List<Action> {
   claim @has_kept_locks(old self, input)
   claim @has_kept_waits(old self, input)
   claim @has_kept_probes(old self, input)
+  claim @follows_rules(old self, input, result)
 
   // Whatever a job has asked for is released in the end, and a crash doesn't forget that.
   claim every request: Request {

@@ -11,6 +11,14 @@ pub spec fn Host.holds(self, request: Request) -> Bool {
   @jobs.get(request.job) is some(job) and job.held.has(request)
 }
 
+pub spec fn Host.holds_resource(self, id: JobId, resource: ResourceId) -> Bool {
+  any request: Request {
+    @holds(request) and request.job == id and request.resource == resource
+  }
+}
+
+pub spec fn Host.has_no_jobs(self) -> Bool { @jobs.is_empty() }
+
 // The job neither waits for the request nor holds it, and never will.
 pub spec fn Host.has_given_up(self, request: Request) -> Bool {
   job = @jobs.get(request.job) else return @started.has(request.job)
@@ -111,6 +119,17 @@ pub spec fn Host.has_kept_probes(self, before: Host, input: Input) -> Bool {
       }
     }
   }
+}
+
+// All that the proofs about many hosts know of one host's turn.
+pub spec fn Host.follows_rules(self, before: Host, input: Input, actions: [Action]) -> Bool {
+  @id == before.id
+    and @has_kept_locks(before, input)
+    and @has_kept_waits(before, input)
+    and @has_kept_probes(before, input)
+    and every action in actions {
+      if action is :send(envelope) { @may_send(envelope.message, input) }
+    }
 }
 
 // The request may be in a lock's queue, and this host has yet to get it out again.
