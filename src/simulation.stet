@@ -1,6 +1,7 @@
 // Runs a workload in simulated time. It gives the hosts their inputs, carries out their actions,
 // and shows each of their events to the observer.
-import ./hosts { Action, Event, Host, Input, Timer }
+import ./fleet { Fleet }
+import ./hosts { Action, Event, Input, Timer }
 import ./ids { HostId, JobId }
 import ./messages { Envelope }
 import ./network { Network, Traffic }
@@ -41,7 +42,6 @@ data Entry { due: Duration, serial: Size, occurrence: Occurrence }
 fn is_sooner(a: Entry, b: Entry) -> Bool { (a.due, a.serial) < (b.due, b.serial) }
 
 type Machine {
-  host: Host,
   outages: Size = 0,  // How many scripted crashes are under way, since they may overlap.
   crash_count: Size = 0,  // A timer from before the latest crash never fires.
   delayed_jobs: List<JobId> = [],  // Those that came due while it was down.
@@ -51,6 +51,7 @@ fn Machine.is_down(self) -> Bool { @outages > 0 }
 
 type Simulation {
   workload: read Workload,
+  fleet: Fleet,
   machines: List<Machine>,
   network: Network,
   observer: Observer = Observer(),
@@ -60,6 +61,12 @@ type Simulation {
   fates: List<Fate>,
   ended_count: Size = 0,
   untold: List<Happening> = [],
+}
+  // The network makes up no message, which is all that the fleet's claims ask of it.
+  claim every entry in @agenda.items() { is_genuine(entry.occurrence, @fleet) }
+
+spec fn is_genuine(occurrence: Occurrence, fleet: Fleet) -> Bool {
+  if occurrence is :arrive(envelope) { fleet.has_sent(envelope) }
 }
 
 // Runs until every job has ended or the time is `until`, and tells `watch` of each thing on the
@@ -89,9 +96,8 @@ pub fn run<E>(
 fn Simulation.new(workload: Workload, seed: u64) -> Simulation {
   var simulation = Simulation {
     workload,
-    machines: List.filled_by(workload.hosts.size, id => {
-      Machine { host: Host(id, workload.retry_period) }
-    }),
+    fleet: Fleet(workload.hosts.size, workload.retry_period),
+    machines: List.filled(workload.hosts.size, Machine {}),
     network: Network(workload.conditions, seed),
     fates: List.filled(workload.jobs.size, Fate.not_started),
   }
@@ -110,11 +116,15 @@ fn Simulation.new(workload: Workload, seed: u64) -> Simulation {
 }
 
 fn Simulation.schedule(edit self, delay: Duration, occurrence: Occurrence) {
+  proved require is_genuine(occurrence, @fleet)
+
   @agenda.push(Entry { due: @now + delay, serial: @next_serial, occurrence }, is_sooner)
   @next_serial += 1
 }
 
 fn Simulation.carry_out(edit self, occurrence: Occurrence) {
+  proved require is_genuine(occurrence, @fleet)
+
   match occurrence {
     :start(id) => @start(id)
     :arrive(envelope) => {
@@ -147,10 +157,14 @@ fn Simulation.start(edit self, id: JobId) {
 }
 
 fn Simulation.give(edit self, host: HostId, input: Input) {
-  for action in @machines[host].host.handle(input) { @act(host, action) }
+  proved require if input is :receive(envelope) { @fleet.has_sent(envelope) }
+
+  for action in @fleet.give(host, input) { @act(host, action) }
 }
 
 fn Simulation.act(edit self, host: HostId, action: Action) {
+  proved require if action is :send(envelope) { @fleet.has_sent(envelope) }
+
   match action {
     :send(envelope) => for delay in @network.carry(host, envelope.message.destination(), @now) {
       @schedule(delay, :arrive(envelope))

@@ -8,13 +8,16 @@ import ../ids { HostId }
 import ../messages { Envelope }
 import ../probes { Tick }
 
+// No clock can pass this tick, so the hosts at this tick are the hosts as they really are now.
+pub const end_of_time: Tick = 1 << 56
+
 // One call of `Host.handle`.
 pub data Turn { input: Input, actions: List<Action>, after: Host }
 
 pub spec data History {
   host_count: Size,
   retry_period: Duration,
-  turns: SpecMap<(HostId, Tick), Turn>,
+  turns: SpecMap<(HostId, Tick), Turn> = SpecMap(),
 }
 
 pub spec fn History.host_at(self, id: HostId, tick: Tick) -> Host {
@@ -68,6 +71,7 @@ pub spec fn History.is_possible(self) -> Bool {
 pub proof fn look_at(history: History, id: HostId, tick: Tick) {
   require history.is_possible()
 
+  claim if id < history.host_count { history.at(tick)[id].id == id }
   claim if history.turns.get((id, tick)) is some(turn) {
     history.allows(id, tick, turn) and identical(history.at(tick)[id], turn.after)
   } else {
@@ -81,4 +85,77 @@ pub proof fn look_at(history: History, id: HostId, tick: Tick) {
   }
 
   unfold history.is_possible()
+  if tick > 0 { look_at(history, id, tick - 1) }
+}
+
+pub spec fn History.has_led_to(self, hosts: [Host]) -> Bool {
+  @is_possible()
+    and identical(hosts, @at(end_of_time))
+    and every (id, tick), _ in @turns { id < hosts.size and tick <= hosts[id].clock }
+}
+
+pub spec fn History.with_turn(self, turn: Turn) -> History {
+  History { ..self, turns: @turns.with_entry((turn.after.id, turn.after.clock), turn) }
+}
+
+proof fn stands_still(history: History, id: HostId, from: Tick, to: Tick) {
+  require from <= to, every (other, tick), _ in history.turns { other != id or tick <= from }
+  decreases to
+  claim identical(history.host_at(id, to), history.host_at(id, from))
+
+  if from < to { stands_still(history, id, from, to - 1) }
+}
+
+pub proof fn begin_history(history: History, hosts: [Host]) {
+  require history.turns.is_empty(), hosts.size == history.host_count
+  require every id in 0..hosts.size { identical(hosts[id], Host(id, history.retry_period)) }
+  claim history.has_led_to(hosts)
+
+  unfold history.is_possible()
+  prove every id in 0..hosts.size { identical(hosts[id], history.at(end_of_time)[id]) } by {
+    stands_still(history, id, 0, end_of_time)
+  }
+}
+
+proof fn past_is_kept(history: History, turn: Turn, id: HostId, tick: Tick) {
+  require turn.after.clock > 0
+  require every (other, at), _ in history.turns { other != turn.after.id or at < turn.after.clock }
+  decreases tick
+  claim identical(
+    history.with_turn(turn).host_at(id, tick),
+    if id == turn.after.id and tick >= turn.after.clock {
+      turn.after
+    } else {
+      history.host_at(id, tick)
+    },
+  )
+
+  if tick > 0 { past_is_kept(history, turn, id, tick - 1) }
+}
+
+// Whichever host takes the next turn, and however far behind its clock is, that's a history too.
+pub proof fn record_turn(history: History, before: [Host], turn: Turn, after: [Host]) {
+  spec id = turn.after.id
+
+  require history.has_led_to(before), id < before.size
+  require identical(after, before.with_item_at(id, turn.after))
+  require turn.after.clock > before[id].clock
+  require turn.after.follows_rules(before[id], turn.input, turn.actions)
+  require if turn.input is :receive(envelope) {
+    envelope.sent < turn.after.clock and history.has_sent(envelope)
+  }
+
+  claim history.with_turn(turn).has_led_to(after)
+
+  next = history.with_turn(turn)
+  stands_still(history, id, turn.after.clock - 1, end_of_time)
+  prove every (other, tick), taken in next.turns { next.allows(other, tick, taken) } by {
+    look_at(history, other, tick)
+    past_is_kept(history, turn, other, tick - 1)
+  }
+
+  prove next.is_possible() by { unfold next.is_possible() }
+  prove every other in 0..after.size { identical(after[other], next.at(end_of_time)[other]) } by {
+    past_is_kept(history, turn, other, end_of_time)
+  }
 }

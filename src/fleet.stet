@@ -1,0 +1,42 @@
+// All the hosts together. Its claims are the rules of the whole system, and they hold for any
+// number of hosts and jobs, and any order of inputs. The caller may lose, delay and repeat
+// messages, and restart hosts, as it likes. It only has to prove that it doesn't make a message up.
+//
+// safety/ has the proofs.
+import ./hosts { Action, Host, Input }
+import ./ids { HostId }
+import ./messages { Envelope }
+import ./safety/exclusion { locks_exclude }
+import ./safety/graph { no_resource_is_shared }
+import ./safety/history { History, Turn, begin_history, end_of_time, look_at, record_turn }
+
+pub type Fleet { pub readonly hosts: List<Host>, history: ProofOnly<History> }
+  claim @history.has_led_to(@hosts)
+
+  // Two jobs never hold the same resource.
+  claim no_resource_is_shared(@hosts)
+
+pub fn Fleet.new(host_count: Size, retry_period: Duration) -> Fleet {
+  hosts = List.filled_by(host_count, id => Host(id, retry_period))
+  spec history = History { host_count, retry_period }
+  proof begin_history(history, hosts)
+  Fleet { hosts, history: proof_only(history) }
+}
+
+pub spec fn Fleet.has_sent(self, envelope: Envelope) -> Bool { @history.has_sent(envelope) }
+
+pub fn Fleet.give(edit self, id: HostId, input: Input) -> List<Action> {
+  proved require if input is :receive(envelope) { @has_sent(envelope) }
+
+  claim every envelope: Envelope {
+    @has_sent(envelope) == ((old self).has_sent(envelope) or result.has(:send(envelope)))
+  }
+
+  proof look_at(@history, id, end_of_time)
+  actions = @hosts[id].handle(input)
+  spec turn = Turn { input, actions, after: @hosts[id] }
+  proof record_turn(@history, old @hosts, turn, @hosts)
+  @history = proof_only(@history.with_turn(turn))
+  proof locks_exclude(@history, end_of_time)
+  actions
+}
