@@ -44,6 +44,10 @@ pub type Host {
 }
   claim every id in @started { id.host == @id }
   claim every id, job in @jobs { job.id == id and @started.has(id) }
+  claim every _, job in @jobs {
+    if job.wait is some(wait) { wait.began <= wait.launched <= @clock }
+  }
+
   claim every resource, lock in @locks {
     resource.host == @id and every request in lock.queue { request.resource == resource }
   }
@@ -353,9 +357,32 @@ fn Host.restart(edit self, edit actions: List<Action>) {
 
   claim @will_retry() and if @is_retry_set { @has_asked_for_retry(actions) }
 
-  for _, edit job in @jobs { job.forget_relayed_probes() }
+  @forget_relayed_probes()
   @retry(edit actions)
+  @resume_work(edit actions)
+}
+
+fn Host.forget_relayed_probes(edit self) {
+  claim identical(self, Host { ..old self, jobs: @jobs })
+  claim every id: JobId {
+    if (old @jobs).get(id) is some(was) {
+      @jobs.get(id) is some(job) and job.has_only_forgotten_probes(was)
+    } else {
+      not @jobs.has(id)
+    }
+  }
+
+  for _, edit job in @jobs { job.forget_relayed_probes() }
+}
+
+fn Host.resume_work(edit self, edit actions: List<Action>) {
+  claim @has_run_on(old self) and @adds_only_routine(old actions, actions)
+  claim @has_dropped_nothing(old self, old actions, actions)
+
   for id in @jobs.keys() {
+    invariant @has_run_on(old self) and @adds_only_routine(old actions, actions)
+    invariant @has_dropped_nothing(old self, old actions, actions)
+
     if @jobs[id].wait is none { @run(id, edit actions) }
   }
 }

@@ -110,6 +110,20 @@ pub fn Job.receive_probe(edit self, via: Request, probe: Probe, now: Tick) -> Ve
   wait.receive(probe, now)
 }
 
+pub spec fn Job.has_only_forgotten_probes(self, before: Job) -> Bool {
+  @step == before.step
+    and @held == before.held
+    and if before.wait is some(was) {
+      @wait is some(wait)
+        and (wait.request, wait.began, wait.launched) == (was.request, was.began, was.launched)
+        and every probe: Probe { was.carries(probe) or not wait.carries(probe) }
+    } else {
+      @wait is none
+    }
+}
+
 pub fn Job.forget_relayed_probes(edit self) {
+  claim @has_only_forgotten_probes(old self)
+
   if edit @wait is some(wait) { wait.forget_relayed() }
 }

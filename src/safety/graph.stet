@@ -24,3 +24,27 @@ pub spec fn no_resource_is_shared(hosts: [Host]) -> Bool {
     }
   }
 }
+
+// Some jobs' waits, in order. A proof's list, unlike a List, can be of any length.
+pub spec data Chain { waits: List<Request> }
+
+// Each job is waiting, the next one holds what it waits for, and the first is the youngest.
+pub spec fn is_chain(hosts: [Host], chain: Chain) -> Bool {
+  waits = chain.waits
+  waits.size > 0
+    and every i in 0..waits.size { is_waiting(hosts, waits[i]) }
+    and every i in 1..waits.size {
+      holds(hosts, waits[i].job, waits[i - 1].resource)
+        and waits[i].job.number < waits[0].job.number
+    }
+}
+
+pub spec fn Chain.goes(self, from: Request, to: ResourceId) -> Bool {
+  @waits.size > 0 and @waits[0] == from and @waits[@waits.size - 1].resource == to
+}
+
+// A chain whose last job waits for something that the first one holds.
+pub spec fn is_cycle(hosts: [Host], cycle: Chain) -> Bool {
+  is_chain(hosts, cycle)
+    and holds(hosts, cycle.waits[0].job, cycle.waits[cycle.waits.size - 1].resource)
+}

@@ -71,7 +71,10 @@ pub spec fn History.is_possible(self) -> Bool {
 pub proof fn look_at(history: History, id: HostId, tick: Tick) {
   require history.is_possible()
 
-  claim if id < history.host_count { history.at(tick)[id].id == id }
+  claim if id < history.host_count {
+    history.at(tick)[id].id == id and history.at(tick)[id].clock <= tick
+  }
+
   claim if history.turns.get((id, tick)) is some(turn) {
     history.allows(id, tick, turn) and identical(history.at(tick)[id], turn.after)
   } else {
