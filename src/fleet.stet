@@ -4,10 +4,11 @@
 //
 // safety/ has the proofs.
 import ./hosts { Action, Host, Input }
-import ./ids { HostId }
+import ./ids { HostId, JobId }
 import ./messages { Envelope }
+import ./safety/cycles { confirmed_job_is_on_cycle, cycle_survives_turn }
 import ./safety/exclusion { locks_exclude }
-import ./safety/graph { no_resource_is_shared }
+import ./safety/graph { Chain, is_cycle, is_youngest_on_a_cycle, no_resource_is_shared }
 import ./safety/history { History, Turn, begin_history, end_of_time, look_at, record_turn }
 
 pub type Fleet { pub readonly hosts: List<Host>, history: ProofOnly<History> }
@@ -17,6 +18,8 @@ pub type Fleet { pub readonly hosts: List<Host>, history: ProofOnly<History> }
   claim no_resource_is_shared(@hosts)
 
 pub fn Fleet.new(host_count: Size, retry_period: Duration) -> Fleet {
+  claim every envelope: Envelope { not result.has_sent(envelope) }
+
   hosts = List.filled_by(host_count, id => Host(id, retry_period))
   spec history = History { host_count, retry_period }
   proof begin_history(history, hosts)
@@ -28,6 +31,20 @@ pub spec fn Fleet.has_sent(self, envelope: Envelope) -> Bool { @history.has_sent
 pub fn Fleet.give(edit self, id: HostId, input: Input) -> List<Action> {
   proved require if input is :receive(envelope) { @has_sent(envelope) }
 
+  // A job is aborted only if it's the youngest on a cycle that's really there at that moment.
+  claim every job: JobId {
+    if result.has(:report(job, :aborted)) { is_youngest_on_a_cycle(old @hosts, job) }
+  }
+
+  // A cycle loses exactly one job, its youngest. No other is aborted, and nothing else ends it.
+  claim every cycle: Chain {
+    if is_cycle(old @hosts, cycle) {
+      every i in 1..cycle.waits.size { not result.has(:report(cycle.waits[i].job, :aborted)) }
+        and is_cycle(@hosts, cycle) == not result.has(:report(cycle.waits[0].job, :aborted))
+    }
+  }
+
+  // `has_sent` means just what it says.
   claim every envelope: Envelope {
     @has_sent(envelope) == ((old self).has_sent(envelope) or result.has(:send(envelope)))
   }
@@ -35,6 +52,23 @@ pub fn Fleet.give(edit self, id: HostId, input: Input) -> List<Action> {
   proof look_at(@history, id, end_of_time)
   actions = @hosts[id].handle(input)
   spec turn = Turn { input, actions, after: @hosts[id] }
+  prove every job: JobId {
+    if actions.has(:report(job, :aborted)) { is_youngest_on_a_cycle(old @hosts, job) }
+  } by {
+    if input is :receive(envelope) {
+      confirmed_job_is_on_cycle(@history, end_of_time, job, envelope)
+    }
+  }
+
+  prove every cycle: Chain {
+    if is_cycle(old @hosts, cycle) {
+      every i in 1..cycle.waits.size { not actions.has(:report(cycle.waits[i].job, :aborted)) }
+        and is_cycle(@hosts, cycle) == not actions.has(:report(cycle.waits[0].job, :aborted))
+    }
+  } by {
+    cycle_survives_turn(@history, old @hosts, turn, @hosts, cycle)
+  }
+
   proof record_turn(@history, old @hosts, turn, @hosts)
   @history = proof_only(@history.with_turn(turn))
   proof locks_exclude(@history, end_of_time)

@@ -10,6 +10,8 @@
 // waits were under way at that one tick. That's a real cycle, and it lasts until its youngest job
 // is aborted. If some wait began later, the origin launches another probe. Its clock has passed all
 // of those waits by then, so this one confirms the cycle if they're still there.
+//
+// safety/overlap.stet and safety/cycles.stet prove that a confirmed cycle is real.
 import ./ids { JobId, Request }
 
 // A reading of a host's logical (Lamport) clock. Whatever caused an event has an earlier tick.

@@ -89,3 +89,28 @@ pub proof fn locks_exclude(history: History, tick: Tick) {
     holder_has_the_lock(history, request, tick)
   }
 }
+
+// While one job holds a resource, there's no grant for a wait on it, even on its way.
+pub proof fn no_grant_while_held(
+  history: History,
+  tick: Tick,
+  request: Request,
+  holder: JobId,
+  envelope: Envelope,
+) {
+  spec hosts = history.at(tick)
+
+  require history.is_possible(), history.has_sent(envelope), envelope.sent <= tick
+  require is_waiting(hosts, request), holds(hosts, holder, request.resource)
+
+  claim envelope.message != :grant(request)
+
+  if envelope.message == :grant(request) {
+    grant_stays_good(history, envelope, request, tick)
+    prove every held: Request {
+      if is_held(hosts, held) { is_granted(hosts, held) }
+    } by {
+      holder_has_the_lock(history, held, tick)
+    }
+  }
+}

@@ -48,3 +48,7 @@ pub spec fn is_cycle(hosts: [Host], cycle: Chain) -> Bool {
   is_chain(hosts, cycle)
     and holds(hosts, cycle.waits[0].job, cycle.waits[cycle.waits.size - 1].resource)
 }
+
+pub spec fn is_youngest_on_a_cycle(hosts: [Host], id: JobId) -> Bool {
+  any cycle: Chain { is_cycle(hosts, cycle) and cycle.waits[0].job == id }
+}
