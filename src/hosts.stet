@@ -87,6 +87,14 @@ pub fn Host.handle(edit self, input: Input) -> List<Action> {
     if result.has(:report(id, :aborted)) { @started.has(id) and not @jobs.has(id) }
   }
 
+  // An ended wait never comes back, and its probes abort nobody, whatever the job does next.
+  claim @has_kept_ended_waits(old self)
+  claim if input is :receive(envelope) and envelope.message is :probe_holder(_, probe) {
+    if (old self).has_ended(probe.origin) {
+      every id: JobId { not result.has(:report(id, :aborted)) }
+    }
+  }
+
   claim @id == old @id
   claim @has_kept_locks(old self, input)
   claim @has_kept_waits(old self, input)
@@ -347,7 +355,7 @@ fn Host.restart(edit self, edit actions: List<Action>) {
   claim @adds_only_routine(old actions, actions)
   claim @id == old @id and @clock == old @clock
   claim @has_kept_locks(old self, :restart)
-  claim @has_kept_waits(old self, :restart)
+  claim @has_kept_waits(old self, :restart) and @has_kept_ended_waits(old self)
   claim @has_kept_probes(old self, :restart)
   claim identical(@locks, old @locks)
   claim every request: Request { @answers_for(request) or not (old self).answers_for(request) }

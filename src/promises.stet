@@ -25,6 +25,12 @@ pub spec fn Host.has_given_up(self, request: Request) -> Bool {
   request.step < job.step and not job.held.has(request)
 }
 
+// The job was waiting for the request, or might have been, and has moved on.
+pub spec fn Host.has_ended(self, wait: Request) -> Bool {
+  job = @jobs.get(wait.job) else return @started.has(wait.job)
+  wait.step < job.step
+}
+
 // The lock's own view of who holds it, which the job may not have heard yet.
 pub spec fn Host.has_granted(self, request: Request) -> Bool {
   @locks.get(request.resource) is some(lock) and lock.holder() == request
@@ -100,6 +106,13 @@ pub spec fn Host.has_kept_waits(self, before: Host, input: Input) -> Bool {
         and if before.wait_of(id) is some(was) {
           input.brings(:grant(was.request)) or before.is_confirmed_by(id, input)
         })
+  }
+}
+
+spec fn Host.has_kept_ended_waits(self, before: Host) -> Bool {
+  every request: Request {
+    (@has_ended(request) or not before.has_ended(request))
+      and if before.waits_for(request) { @has_ended(request) == not @waits_for(request) }
   }
 }
 
@@ -193,6 +206,7 @@ spec fn Host.has_run_on(self, before: Host) -> Bool {
     }
     and every request: Request {
       (before.holds(request) or not @holds(request))
+        and (@has_ended(request) or not before.has_ended(request))
         and (@has_given_up(request) or not before.has_given_up(request))
         and (@owes(:release(request)) or not before.owes(:release(request)))
     }
