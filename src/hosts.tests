@@ -123,6 +123,23 @@ test "a cycle is still found after its hosts crash in the middle of a lap" {
   expect cluster.aborted() == [2]
 }
 
+test "a crash loses the probes that a host was relaying" {
+  var cluster = Cluster()
+  cluster.start(0, [lock(0), work])
+  cluster.start(1, [lock(1), lock(0)])
+  cluster.settle()
+  cluster.start(2, [lock(1)])
+  cluster.let_probes_run()
+  expect cluster.history(1).has(:relayed_probe(job(2)))
+
+  cluster.crash_and_restart(job(1).host)
+  origins = cluster.in_flight.filter_map(envelope => {
+    if envelope.message is :probe_lock(_, probe) { probe.origin.job } else { none }
+  })
+
+  expect origins == [job(1)]
+}
+
 fn is_probe_coming_home(message: Message, number: Size) -> Bool {
   message is :probe_holder(via, probe) and via.job == job(number) and probe.origin.job == via.job
 }

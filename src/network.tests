@@ -25,6 +25,24 @@ test "a later condition overrides the faults that it names, on its link and in i
   expect network.carry(0, 1, 2s) == [5ms, 5ms]
 }
 
+test "a later condition can lift a fault" {
+  var network = Network(
+    [
+      Condition { faults: [:loss(100.0), :repeat(100.0), always(5ms)] },
+      Condition { faults: [:loss(0.0), :repeat(0.0), always(2ms)] },
+    ],
+    1,
+  )
+  expect network.carry(0, 1, 0s) == [2ms]
+}
+
+test "each copy of a repeated message has its own delay" {
+  faults: List<Fault> = [:repeat(100.0), :delay(Delay { least: 1ms, most: 2ms })]
+  var network = Network([Condition { faults }], 1), pairs = Set<List<Duration>>()
+  for _ in 0..100 { pairs.add(network.carry(0, 1, 0s)) }
+  expect pairs.size == 4
+}
+
 test "faults come at about their rates, and are counted" {
   faults: List<Fault> = [:loss(20.0), :repeat(50.0), :delay(Delay { least: 2ms, most: 4ms })]
   var network = Network([Condition { faults }], 1), delays = List<Duration>()

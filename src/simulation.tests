@@ -52,6 +52,83 @@ test "a host that never returns keeps its locks, and nobody is aborted for it" {
   expect outcome.hosts_down == [1]
 }
 
+fn happenings_in(text: Str) -> List<(Duration, Happening)> {
+  var happenings = List<(Duration, Happening)>()
+  _ = run(script.parse(text), 1, 1h, (at, happening) => happenings.push((at, happening)))
+  happenings
+}
+
+test "crashes that overlap or touch are told as one outage" {
+  second = each("crash a at 2s for 2s", "crash a at 3s for 1s")
+  happenings = happenings_in("host a\njob j on a at 9s\ncrash a at 1s for 2s\n{second}")
+  expect happenings.filter(((_, happening)) => happening is not :job(_, _))
+    == [(1s, :crashed(0)), (4s, :restarted(0))]
+}
+
+test "a message to a host that's down is dropped uncounted, and sent again at the chosen retry" {
+  outcome = outcome_of("""
+    host a: r
+    host b
+    job j on b: lock r
+    crash a for 1s
+    retry 700ms
+    """)
+  expect outcome.fates == [:finished(1402ms)]
+  expect outcome.traffic.lost == 0
+}
+
+test "jobs that came due during an outage start oldest first, and do all of their work" {
+  outcome = outcome_of("""
+    host a: r
+    job second on a at 2s: lock r, work 1s
+    job first on a at 1s: lock r, work 1s
+    job third on a at 3s: lock r, work 1s
+    job slow on a at 4s: work 1s, work 1s
+    crash a for 5s
+    """)
+  expect outcome.fates == [:finished(6s), :finished(7s), :finished(8s), :finished(7s)]
+}
+
+test "a job that's held back by a crash keeps its age" {
+  // The older job starts after the younger one.
+  outcome = outcome_of("""
+    host a: r
+    host b: s
+    job old on a: lock r, work 1s, lock s
+    job young on b at 1ms: lock s, work 2s, lock r
+    crash a for 500ms
+    """)
+  expect aborted_in(outcome) == [1]
+}
+
+test "a repeated message arrives twice" {
+  outcome = outcome_of("""
+    host a: r
+    host b
+    job j on b: lock r
+    link b to a: repeat 100%
+    """)
+
+  // Each copy of the request is granted, and then the job sends its release.
+  expect outcome.traffic == Traffic { sent: 4, repeated: 2 }
+}
+
+test "a run with nothing left to happen isn't said to be cut off" {
+  outcome = outcome_of("host a\njob j on a at 1s\ncrash a")
+  expect outcome.fates == [:not_started] and outcome.cut_off is none
+}
+
+test "an event that breaks a rule ends the run" {
+  workload = script.parse("host a\njob j on a")
+  job = workload.job_id(0)
+  var simulation = Simulation(workload, 1)
+  simulation.now = 2s
+  expect simulation.record(job, :aborted) fails BrokenRule {
+    at: 2s,
+    violation: Violation { job, rule: :abort_on_cycle },
+  }
+}
+
 // The first `size` jobs form a cycle, and as many younger ones queue behind it.
 fn ring(size: Int, faults: Str) -> Text {
   var text = ""
