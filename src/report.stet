@@ -5,7 +5,7 @@ import ./observer { Edge }
 import ./simulation { BrokenRule, Fate, Happening, Outcome }
 import ./workloads { Workload }
 
-pub fn describe_outcome(workload: Workload, outcome: Outcome) -> Text {
+pub fn describe_outcome(workload: Workload, outcome: Outcome) -> Text uses nothing {
   var sections = List<Text>()
   for (at, cycle) in aborts_in_order(outcome) { sections.push(describe_abort(workload, at, cycle)) }
   sections.push(job_table(workload, outcome))
@@ -74,7 +74,7 @@ fn totals(workload: Workload, outcome: Outcome) -> Text {
   text
 }
 
-pub fn trace_line(workload: Workload, at: Duration, happening: Happening) -> Text {
+pub fn trace_line(workload: Workload, at: Duration, happening: Happening) -> Text uses nothing {
   (host, what) = match happening {
     :job(id, event) => (id.host, "{workload.job_name(id)} {describe_event(workload, event)}")
     :crashed(id) => (id, "crashes")

@@ -17,7 +17,12 @@ type Parser {
   jobs: Set<Text> = Set(),
 }
 
-pub fn parse(script: Str) -> Workload {
+pub fn parse(script: Str) -> Workload uses nothing {
+  // Hosts take a job's place in this list as its age.
+  claim if succeeds {
+    every i in 1..result.jobs.size { result.jobs[i - 1].start <= result.jobs[i].start }
+  }
+
   var parser = Parser {}
   for index, line in script.trim_prefix("\u{feff}").lines() {
     parser.read_line(line) catch problem {

@@ -43,6 +43,34 @@ test "jobs that start together keep the order of their lines" {
   expect workload.jobs.map(job => job.name).join(" ") == "m z a"
 }
 
+data Start { ms: u8, is_east: Bool }
+
+test "a job is older if it starts sooner, or together and on an earlier line" (
+  starts: List<Start>,
+) {
+  var text = "host west\nhost east\n"
+  for line, start in starts {
+    text += "job {line} on {if start.is_east { "east" } else { "west" }} at {start.ms % 4}ms\n"
+  }
+
+  var oldest_first = List<Text>()
+  for ms in 0..4 {
+    for line, start in starts {
+      if start.ms % 4 == ms { oldest_first.push("{line}") }
+    }
+  }
+
+  expect parse(text).jobs.map(job => job.name) == oldest_first
+}
+
+test "the last retry line wins" {
+  expect parse("retry 1ms\nretry 9s\nretry 5s").retry_period == 5s
+}
+
+test "a byte-order mark and tabs are allowed" {
+  expect parse("\u{feff}host\ta:\tr") == parse("host a: r")
+}
+
 fn problem_in(line: Str) -> Text {
   _ = parse("host a: r\nhost b\njob j on a\n{line}") catch e {
     return if e.line_number == 4 { e.problem } else { "the wrong line" }
@@ -55,6 +83,9 @@ test problem_in {
   "hots c"                                 => "expected host, job, network, link, crash or retry"
   ": r"                                    => "expected host, job, network, link, crash or retry"
   "job k: lock r"                          => "expected 'job NAME on HOST [at TIME]: STEP, ...'"
+  "host"                                   => "expected 'host NAME: RESOURCE, ...'"
+  "link a b: loss 1%"                      => "expected 'link HOST to HOST [at TIME] [for TIME]: FAULT, ...'"
+  "retry"                                  => "expected 'retry TIME'"
   "crash a: now"                           => "expected 'crash HOST [at TIME] [for TIME]'"
   "host a"                                 => "there's already a host named 'a'"
   "host c: r"                              => "there's already a resource named 'r'"

@@ -70,13 +70,13 @@ spec fn is_genuine(occurrence: Occurrence, fleet: Fleet) -> Bool {
 }
 
 // Runs until every job has ended or the time is `until`, and tells `watch` of each thing on the
-// way.
+// way. It can't read a real clock or draw fresh random numbers, so a seed always repeats its run.
 pub fn run<E>(
   workload: Workload,
   seed: u64,
   until: Duration,
   watch: fn(Duration, Happening) fails E,
-) -> Outcome {
+) -> Outcome uses nothing {
   var simulation = Simulation(workload, seed)
   while simulation.ended_count < workload.jobs.size {
     entry = simulation.agenda.pop(is_sooner) else break
