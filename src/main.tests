@@ -127,6 +127,12 @@ test "bad input is refused with exit code 2" with scenarios {
   })
 }
 
+// No script can make the hosts break a rule, so that code is only tried here.
+test "the exit codes are those in the README" {
+  exits: List<Exit> = [:all_ended, :unfinished, :bad_input, :output_lost, :rule_broken]
+  expect exits.map(exit => exit.code) == [0, 1, 2, 3, 4]
+}
+
 test "a reader that goes away ends the tool with 141" with scenarios {
   with_tool(() => {
     process = start_command("cycle.txt")

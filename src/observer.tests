@@ -34,6 +34,12 @@ test "aborting an older job on a cycle is caught" {
   expect observer.see(job(0), :aborted) fails Violation { rule: :abort_youngest, .. }
 }
 
+test "a younger job is noticed wherever it is on the cycle" {
+  wanted: List<Size?> = each([1, 2, 3, 0], [3, 0, 1, 2], [1, 3, 0, 2], [2, 3, 1, 0])
+  var observer = watching(wanted)
+  expect observer.see(job(2), :aborted) fails Violation { rule: :abort_youngest, .. }
+}
+
 test "a second abort for one cycle is caught" {
   var observer = watching([1, 2, 0])
   observer.see(job(2), :aborted)

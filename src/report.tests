@@ -1,3 +1,4 @@
+import ./ids { ResourceId }
 import ./observer { Violation }
 import ./script
 import ./simulation
@@ -28,4 +29,10 @@ test "a broken rule names the job and the time" {
   violation = Violation { job: workload.job_id(0), rule: :abort_on_cycle }
   expect describe_broken_rule(workload, BrokenRule { at: 2s, violation })
     == "the hosts broke a rule at 2s: j was aborted while it wasn't on a cycle"
+}
+
+test "the trace tells an unlock from a lock" {
+  workload = script.parse("host h: r\njob j on h")
+  event = Event.unlocked(ResourceId { number: 0, host: 0 })
+  expect trace_line(workload, 5ms, :job(workload.job_id(0), event)) == "     5ms  h: j unlocks r\n"
 }

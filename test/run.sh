@@ -29,6 +29,11 @@ expect_exit 0 "$PROGRAM" pair
 expect_text out 'young was aborted'
 expect_text out 'Jobs: 1 finished, 1 aborted, 0 unfinished'
 
+if [ -w /dev/full ]; then
+  expect_exit 3 sh -c '"$PROGRAM" pair > /dev/full'
+  expect_text err 'output was lost'
+fi
+
 echo 'network: loss 100%' >> pair
 expect_exit 1 "$PROGRAM" - < pair
 expect_text out 'Jobs: 0 finished, 0 aborted, 2 unfinished'
