@@ -1,3 +1,4 @@
+import random { Rng }
 import ./script
 
 fn outcome_of(text: Str, seed: u64 = 1) -> Outcome {
@@ -171,4 +172,62 @@ test "a long cycle is found though most messages are lost" {
 test "a cycle outlasts a partition, and is broken once it heals" {
   outcome = outcome_of(ring(2, "link h0 to h1 at 1s for 1m: loss 100%"))
   expect outcome.fates[1] is :aborted(at, _) and 61s <= at < 62s
+}
+
+// Jobs that lock a few resources in any order, with crashes and partitions that all come to an end.
+fn random_script(edit rng: Rng) -> Text {
+  var text = "host h0: r0, r3\nhost h1: r1, r4\nhost h2: r2\nretry {rng.between(20, 300)}ms\n"
+  text += "network: loss {rng.below(60)}%, repeat {rng.below(60)}%, delay 0ms..{rng.below(300)}ms\n"
+  for number in 0..rng.between(2, 8) {
+    var resources: List<Int> = [0, 1, 2, 3, 4], steps = List<Text>()
+    rng.shuffle(edit resources)
+    for resource in resources[..rng.between(1, 5)] {
+      steps.push("lock r{resource}, work {rng.below(200)}ms")
+      if rng.chance(0.2) { steps.push("unlock r{resource}") }
+    }
+
+    text += "job j{number} on h{rng.below(3)} at {rng.below(4) * 50}ms: {steps.join(", ")}\n"
+  }
+
+  for _ in 0..rng.below(6) {
+    host = rng.below(3)
+    period = "at {rng.below(30) * 100}ms for {rng.below(20) * 100}ms"
+    text += if rng.chance(0.5) {
+      "crash h{host} {period}\n"
+    } else {
+      "link h{host} to h{(host + rng.between(1, 2)) % 3} {period}: loss 100%\n"
+    }
+  }
+
+  text
+}
+
+// Returns how many jobs were aborted.
+fn run_random_script(edit rng: Rng) -> Size {
+  text = random_script(edit rng)
+  seed = u64(rng.below(1000))
+  outcome = outcome_of(text, seed)
+  expect outcome.fates.all(fate => fate.has_ended())
+  expect outcome == outcome_of(text, seed)
+
+  // Each abort is explained by a closed cycle of the victim and older jobs.
+  for number, fate in outcome.fates {
+    :aborted(_, cycle) = fate else continue
+    expect cycle[0].waiter.number == number and cycle[1..].all(edge => edge.waiter.number < number)
+    for at, edge in cycle { expect edge.holder == cycle[(at + 1) % cycle.size].waiter }
+  }
+
+  aborted_in(outcome).size
+}
+
+test "once the faults allow it, every job of any script ends" (seed: u64) {
+  var rng = random.new(seed)
+  _ = run_random_script(edit rng)
+}
+
+test "the same holds over many fixed scripts, which have plenty of cycles" {
+  set_time_limit(120s)
+  var rng = random.new(1), aborted = 0
+  for _ in 0..2000 { aborted += run_random_script(edit rng) }
+  expect aborted > 1000
 }
