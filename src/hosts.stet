@@ -54,7 +54,11 @@ pub type Host {
 
   claim every request in @unacknowledged_releases { @has_given_up(request) }
 
-pub fn Host.new(id: HostId, retry_period: Duration) -> Host { Host { id, retry_period } }
+pub fn Host.new(id: HostId, retry_period: Duration) -> Host {
+  claim result.will_retry()
+
+  Host { id, retry_period }
+}
 
 spec fn are_stamped(actions: [Action], now: Tick) -> Bool {
   every action in actions {
@@ -119,6 +123,11 @@ pub fn Host.handle(edit self, input: Input) -> List<Action> {
   claim if (old self).will_retry() or input is :timer(:retry) | :restart { @will_retry() }
   claim if @is_retry_set and (not old @is_retry_set or input is :timer(:retry) | :restart) {
     @has_asked_for_retry(result)
+  }
+
+  // A lock changes only by its own rules, so a host never forgets a queue or a late request.
+  claim every resource, was in old @locks {
+    @locks.get(resource) is some(lock) and has_kept_queue(lock, was, input)
   }
 
   // A lock tells its new holder, answers every repeat, and sends each probe on to its holder.

@@ -14,7 +14,7 @@ pub fn Lock.new() -> Lock { Lock {} }
 
 pub fn Lock.holder(self) -> Request? { try @queue.first() }
 
-fn Lock.is_new(self, request: Request) -> Bool {
+pub fn Lock.is_new(self, request: Request) -> Bool {
   latest = @latest_steps.get(request.job) else return true
   request.step > latest
 }

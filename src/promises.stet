@@ -98,6 +98,20 @@ pub spec fn Host.has_kept_locks(self, before: Host, input: Input) -> Bool {
   }
 }
 
+// The queue has at most gained a new request at its end, or lost the one that was released.
+spec fn has_kept_queue(lock: Lock, before: Lock, input: Input) -> Bool {
+  identical(lock, before)
+    or (every request: Request { before.is_new(request) or not lock.is_new(request) }
+      and input is :receive(envelope)
+      and match envelope.message {
+        :acquire(request) => {
+          lock.queue == if before.is_new(request) { before.queue + [request] } else { before.queue }
+        }
+        :release(request) => lock.queue == before.queue.filter(queued => queued != request)
+        else => false
+      })
+}
+
 // Only its grant or a confirmed cycle ends a wait, and a new wait is dated by the clock.
 pub spec fn Host.has_kept_waits(self, before: Host, input: Input) -> Bool {
   every id: JobId {
