@@ -26,8 +26,9 @@ prints
 `--seed N` picks other faults, `--until 1h` lets the run go past 10 simulated minutes, and `-` reads
 the script from standard input. `--trace` shows what each job and probe does:
 
-    tmp/main examples/stale.txt --trace      # a probe comes home to a job that has moved on
-    tmp/main examples/phantom.txt --trace    # a probe comes home round a cycle that never was
+    tmp/main examples/stale.txt --trace       # a probe comes home to a job that has moved on
+    tmp/main examples/phantom.txt --trace     # a probe comes home round a cycle that never was
+    tmp/main examples/second_lap.txt --trace  # and so does the one that's sent to confirm it
 
 The exit code is 0 if every job finished or was aborted, 1 if some are unfinished, 2 for a bad
 script or option, 3 if output was lost, and 4 if the hosts were caught breaking a rule.
@@ -61,24 +62,54 @@ Without `at`, the time is 0s, and without `for`, it lasts forever. `#` begins a 
 - **Crashes.** Jobs, locks and the clock are on disk and survive. The host loses its timers, the probes
   that it was relaying and the messages that arrive while it's down. Work in progress starts again.
 
-src/hosts.stet has the rules, with jobs.stet, locks.stet and probes.stet. The rest is the simulator.
+src/hosts.stet has the rules, with jobs.stet, locks.stet and probes.stet. promises.stet and safety/
+are only for proofs, and fleet.stet holds all the hosts together. The rest is the simulator.
 
 ## How sure is it?
 
-**Proved,** about one host or lock at a time, for every input:
-- A host aborts a job only when it gets an unflagged probe that names the wait that the job is in at
-  that moment. A job's step never goes back, so once a wait is granted, its probes stay stale.
-- A wait accepts for passing on only the probes of younger jobs, never clears the flag, and sets it if
-  it began after the launch itself. So a probe can get through a chain of waits only if it's from a job
-  that's younger than all of them. That the host then sends just those probes is only tested.
-- A host's clock moves past the stamp on each message that it gets, and stamps each that it sends.
+**Proved of the whole system,** for any number of hosts and jobs, whatever is lost, delayed, repeated
+or reordered, and whenever hosts restart:
+- A job is aborted only if, at that moment, it's on a cycle and is the youngest job there. So a job
+  that's only queued behind a cycle is spared.
+- A cycle never loses more than one job. It stays whole until its youngest is aborted, and that ends it.
+- Two jobs never hold the same resource.
+
+src/fleet.stet has these claims, and safety/graph.stet says what a cycle is. They rest on one fact
+about the network, that a message which arrives was really sent, and the simulator is proved to keep
+to it. The proof shows that the waits which an unflagged probe passed were all under way at the tick
+of its launch (safety/overlap.stet), and that such a cycle can't have come apart since (cycles.stet).
+
+**Proved of each host,** for every input:
+- It aborts a job just when that job's latest probe, from the wait that it's still in, comes home
+  unflagged by way of a lock that it holds. A wait that has ended never comes back, and its probes
+  abort nobody.
+- A wait and each of its laps are dated by the host's clock. The clock moves past the stamp on each
+  message that the host gets, and stamps each that it sends.
+- A job passes on only the probes of younger jobs, and only those that came by way of a lock that it
+  holds. It never clears the flag, and sets it if its wait began after the launch. A lock sends each
+  probe on to its holder unchanged.
+- Whatever a job gives up is remembered until its release is acknowledged, even across a crash. Each
+  retry sends all such releases, and every wait's request and probes. While there are any, the host
+  has asked for its retry timer.
 - A lock's queue is in order of arrival, only its holder's release takes the lock from the holder, and
   a request that it has already heard of or released is never queued again.
 
-**Checked on every run,** by an observer that sees all hosts at once and also supplies the cycles in
-the report: each aborted job is on a real cycle at that instant and is its youngest, and no two jobs
-hold one resource. So no cycle loses two jobs, and queued jobs are spared. These aren't proved for
-the system as a whole. Tests also check them on 10,000 random workloads against a hostile network.
+It's also proved that a script's jobs are listed by their start, which gives them their ages. The
+compiler checks that the script reader, the simulator and the report use no real clock, fresh random
+numbers or other input, so that a seed repeats its run.
 
-**Only tested:** that every cycle is broken in the end, that a seed repeats its run, and the script
-reader, the simulator and the report, with up to 100,000 jobs.
+**Where the proofs stop.** They don't say that a cycle is ever found, or that the program never
+panics. They take a crash to be what `Host.restart` makes of it, so jobs, locks and the clock survive.
+They end at the actions that hosts return, and don't cover what the simulator prints about them.
+
+**Checked on every run:** a host panics if it's given another host's message or job, or a job that
+it has already started, which the proofs rely on. And an observer, which shares no rule with the
+hosts, checks each lock and abort that they report against the graph of waits. It also supplies the
+cycles in the report.
+
+**Only tested:**
+- That every cycle is broken in the end, and every job ends: on 10,000 random workloads against a
+  hostile network, and 2,000 random scripts in the simulator.
+- That of two jobs that start together, the one on the later line is younger.
+- The rest of the script reader, the simulator's faults and timers, the observer and the report, with
+  up to 100,000 jobs.
