@@ -307,12 +307,7 @@ fn Host.retry(edit self, edit actions: List<Action>) {
   }
 
   prove every request in @unacknowledged_releases { messages.has(:release(request)) }
-  for done, message in messages {
-    invariant @adds_only_routine(old actions, actions)
-    invariant every sent in messages[..done] { @sends(sent, actions) }
-
-    actions.push(@send(message))
-  }
+  for message in messages { actions.push(@send(message)) }
 
   @is_retry_set = false
   if not messages.is_empty() { @set_retry(edit actions) }
@@ -326,7 +321,7 @@ fn Host.owed_messages(self) -> List<Message> {
 
   var messages = List<Message>()
   for request in @unacknowledged_releases { messages.push(:release(request)) }
-  for id, job in @jobs {
+  for _, job in @jobs {
     invariant every message in messages { @owes(message) }
     invariant every request in @unacknowledged_releases { messages.has(:release(request)) }
     invariant every other: JobId {
@@ -334,14 +329,10 @@ fn Host.owed_messages(self) -> List<Message> {
     }
 
     wait = job.wait else continue
-    prove @wait_of(id) is some(same) and identical(same, wait)
-    spec earlier = messages
     messages.push(:acquire(wait.request))
     probes = wait.probes()
     for done, probe in probes {
       invariant every message in messages { @owes(message) }
-      invariant every message in earlier { messages.has(message) }
-      invariant messages.has(:acquire(wait.request))
       invariant every sent in probes[..done] {
         messages.has(:probe_lock(wait.request.resource, sent))
       }
@@ -398,7 +389,6 @@ fn Host.resume_work(edit self, edit actions: List<Action>) {
 
   for id in @jobs.keys() {
     invariant @has_run_on(old self) and @adds_only_routine(old actions, actions)
-    invariant @has_dropped_nothing(old self, old actions, actions)
 
     if @jobs[id].wait is none { @run(id, edit actions) }
   }

@@ -16,15 +16,6 @@ spec fn is_still_waiting(before: [Host], after: [Host], id: JobId) -> Bool {
   id.host < min(before.size, after.size) and after[id.host].is_still_waiting(before[id.host], id)
 }
 
-// Each job on a cycle waits for the next, and the last for the first.
-proof fn has_next(hosts: [Host], cycle: Chain, at: Int) {
-  spec next = cycle.waits[if at + 1 < cycle.waits.size { at + 1 } else { 0 }]
-
-  require is_cycle(hosts, cycle), 0 <= at < cycle.waits.size
-
-  claim is_waiting(hosts, next) and holds(hosts, next.job, cycle.waits[at].resource)
-}
-
 // If two cycles share a wait, following them from there leads both to the first one's youngest job.
 proof fn cycles_run_together(hosts: [Host], one: Chain, i: Int, other: Chain, j: Int) {
   require no_resource_is_shared(hosts), is_cycle(hosts, one), is_cycle(hosts, other)
@@ -32,15 +23,11 @@ proof fn cycles_run_together(hosts: [Host], one: Chain, i: Int, other: Chain, j:
   decreases one.waits.size - i
   claim one.waits[0].job.number <= other.waits[0].job.number
 
-  has_next(hosts, one, i)
-  has_next(hosts, other, j)
   next = if j + 1 < other.waits.size { j + 1 } else { 0 }
-  if i + 1 < one.waits.size {
-    prove one.waits[i + 1].job == other.waits[next].job
-    cycles_run_together(hosts, one, i + 1, other, next)
-  } else {
-    prove one.waits[0].job == other.waits[next].job
-  }
+
+  // Only one job holds what the shared wait is for, so that job comes next on both.
+  prove one.waits[if i + 1 < one.waits.size { i + 1 } else { 0 }].job == other.waits[next].job
+  if i + 1 < one.waits.size { cycles_run_together(hosts, one, i + 1, other, next) }
 }
 
 // No message that has been sent can end a wait on a cycle, except by aborting the youngest job.
@@ -55,7 +42,6 @@ proof fn cycle_holds_fast(history: History, tick: Tick, cycle: Chain, at: Int, e
   claim envelope.message != :grant(request)
   claim at == 0 or not hosts[request.job.host].is_confirmed_by(request.job, :receive(envelope))
 
-  has_next(hosts, cycle, at)
   next = cycle.waits[if at + 1 < cycle.waits.size { at + 1 } else { 0 }]
   no_grant_while_held(history, tick, request, next.job, envelope)
   if at > 0 and hosts[request.job.host].is_confirmed_by(request.job, :receive(envelope)) {
@@ -74,12 +60,6 @@ proof fn cycle_is_kept(before: [Host], after: [Host], cycle: Chain) {
   require is_cycle(before, cycle), after.size == before.size
   require every i in 0..cycle.waits.size { is_still_waiting(before, after, cycle.waits[i].job) }
   claim is_cycle(after, cycle)
-
-  prove every i in 0..cycle.waits.size {
-    every resource: ResourceId {
-      if holds(before, cycle.waits[i].job, resource) { holds(after, cycle.waits[i].job, resource) }
-    }
-  }
 }
 
 // A cycle lasts for as long as its youngest job's wait does.

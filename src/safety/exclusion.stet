@@ -23,10 +23,7 @@ proof fn stays_given_up(history: History, request: Request, from: Tick, to: Tick
   decreases to
   claim is_given_up(history.at(to), request)
 
-  if from < to {
-    stays_given_up(history, request, from, to - 1)
-    look_at(history, request.job.host, to)
-  }
+  if from < to { stays_given_up(history, request, from, to - 1) }
 }
 
 // However late a grant is, it's still good unless its job has given the request up.
@@ -40,11 +37,7 @@ proof fn grant_stays_good(history: History, grant: Envelope, request: Request, t
     look_at(history, grant.from, tick)
   } else {
     grant_stays_good(history, grant, request, tick - 1)
-    if is_granted(history.at(tick - 1), request) {
-      lock_waits_for_release(history, request, tick)
-    } else {
-      stays_given_up(history, request, tick - 1, tick)
-    }
+    if is_granted(history.at(tick - 1), request) { lock_waits_for_release(history, request, tick) }
   }
 }
 
@@ -68,7 +61,6 @@ proof fn holder_has_the_lock(history: History, request: Request, tick: Tick) {
   claim is_granted(history.at(tick), request)
 
   look_at(history, request.job.host, tick)
-  prove tick > 0
   if is_held(history.at(tick - 1), request) {
     holder_has_the_lock(history, request, tick - 1)
     lock_waits_for_release(history, request, tick)

@@ -87,7 +87,6 @@ pub proof fn look_at(history: History, id: HostId, tick: Tick) {
     }
   }
 
-  unfold history.is_possible()
   if tick > 0 { look_at(history, id, tick - 1) }
 }
 
@@ -114,7 +113,6 @@ pub proof fn begin_history(history: History, hosts: [Host]) {
   require every id in 0..hosts.size { identical(hosts[id], Host(id, history.retry_period)) }
   claim history.has_led_to(hosts)
 
-  unfold history.is_possible()
   prove every id in 0..hosts.size { identical(hosts[id], history.at(end_of_time)[id]) } by {
     stands_still(history, id, 0, end_of_time)
   }

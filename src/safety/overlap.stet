@@ -22,7 +22,6 @@ pub proof fn has_waited_since(history: History, id: JobId, from: Tick, to: Tick)
 
   if from < to {
     look_at(history, id.host, to)
-    prove history.at(to)[id.host].is_still_waiting(history.at(to - 1)[id.host], id)
     has_waited_since(history, id, from, to - 1)
   }
 }
@@ -46,6 +45,7 @@ proof fn chain_grows(history: History, probe: Probe, via: ResourceId, next: Requ
   }
 }
 
+// A wait has a probe because it had it before, launched it, or was sent it by way of a lock.
 proof fn carried_probe_overlapped(
   history: History,
   id: JobId,
@@ -79,6 +79,7 @@ proof fn carried_probe_overlapped(
   }
 }
 
+// A lock only sends on a probe that came from a wait for its resource.
 proof fn sent_probe_overlapped(history: History, envelope: Envelope, via: Request, probe: Probe) {
   require history.is_possible(), not probe.met_newer_wait
   require history.has_sent(envelope), envelope.message == :probe_holder(via, probe)
