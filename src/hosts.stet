@@ -105,7 +105,7 @@ pub fn Host.handle(edit self, input: Input) -> List<Action> {
   claim @has_kept_probes(old self, input)
   claim @follows_rules(old self, input, result)
 
-  // Whatever a job has asked for is released in the end, and a crash doesn't forget that.
+  // No request is forgotten before its release is acknowledged, even in a crash.
   claim every request: Request {
     if (old self).answers_for(request) { @answers_for(request) or input.brings(:released(request)) }
   }
