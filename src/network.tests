@@ -53,3 +53,76 @@ test "faults come at about their rates, and are counted" {
   expect delays.size == traffic.sent - traffic.lost + traffic.repeated
   expect Set.of(delays) == Set.of([2ms, 3ms, 4ms])
 }
+
+// A condition on all links or on one, whose period may be empty, endless or far from the others.
+fn random_condition(edit rng: Rng, host_count: Size, span_ms: Size) -> Condition {
+  link = (rng.below(host_count), rng.below(host_count))
+  start = Duration.from_ms(rng.below(span_ms))
+  length = Duration.from_ms(rng.below(if rng.chance(0.5) { 3 } else { span_ms }))
+  var faults = List<Fault>()
+  for _ in 0..rng.between(1, 3) {
+    faults.push(match rng.below(3) {
+      0 => :loss(Percent(F64(rng.below(101))))
+      1 => :repeat(Percent(F64(rng.below(101))))
+      else => always(Duration.from_ms(rng.below(1000)))
+    })
+  }
+
+  Condition {
+    link: if rng.chance(0.3) { none } else { link },
+    period: Period { start, end: if rng.chance(0.2) { none } else { start + length } },
+    faults,
+  }
+}
+
+// The slow model: every line that applies is read in order, and overrides the faults that it names.
+fn model_quality(conditions: [Condition], link: (HostId, HostId), now: Duration) -> Quality {
+  var quality = Quality {}
+  for condition in conditions {
+    if condition.link is some(other) and other != link { continue }
+    if now < condition.period.start { continue }
+    if condition.period.end is some(end) and end <= now { continue }
+    for fault in condition.faults {
+      match fault {
+        :loss(percent) => quality.loss = percent
+        :repeat(percent) => quality.repeat = percent
+        :delay(delay) => quality.delay = delay
+      }
+    }
+  }
+
+  quality
+}
+
+test "each message meets the latest faults that cover its link and its time" (seed: u64) {
+  var rng = random.new(seed), conditions = List<Condition>()
+  for _ in 0..rng.below(20) { conditions.push(random_condition(edit rng, 3, 20)) }
+
+  var network = Network(conditions, 1), now = 0s
+  while now < 45ms {
+    link = (rng.below(3), rng.below(3))
+    expect network.quality(link, now) == model_quality(conditions, link, now)
+    now += Duration.from_ms(if rng.chance(0.05) { 10 } else { rng.below(2) })
+  }
+}
+
+// This runs out of time if a message's cost grows with the number of conditions, whether they're
+// spread over many links or piled on a few, and whether they overlap or follow each other.
+test "many conditions of any kind don't slow each message down" {
+  host_count: Size = each(2, 300)
+  span_ms: Size = each(1, 200_000)
+  var rng = random.new(1), conditions = List<Condition>()
+  for _ in 0..100_000 {
+    conditions.push(random_condition(edit rng, host_count, span_ms))
+  }
+
+  var network = Network(conditions, 1)
+  for ms in 0..200_000 {
+    link = (rng.below(host_count), rng.below(host_count))
+    now = Duration.from_ms(ms)
+    _ = network.carry(link.0, link.1, now)
+    if ms % 20_000 == 0 {
+      expect network.quality(link, now) == model_quality(conditions, link, now)
+    }
+  }
+}
