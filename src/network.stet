@@ -26,36 +26,97 @@ data Quality {
   delay: Delay = Delay { least: 1ms, most: 1ms },
 }
 
-pub type Network { conditions: List<Condition>, rng: Rng, pub readonly traffic: Traffic }
+type FaultKind = loss | repeat | delay
 
-pub fn Network.new(take conditions: List<Condition>, seed: u64) -> Network {
-  Network { conditions, rng: random.new(seed), traffic: Traffic {} }
+table kind_of(fault: Fault) -> FaultKind {
+  :loss(_)   => :loss
+  :repeat(_) => :repeat
+  :delay(_)  => :delay
 }
 
-fn Period.has(self, time: Duration) -> Bool {
-  @start <= time and not (@end is some(end) and end <= time)
+// One fault of a condition. It overrides those of its kind that have a lower rank.
+data Rule { rank: Size, link: (HostId, HostId)?, period: Period, fault: Fault }
+
+fn outranks(a: Rule, b: Rule) -> Bool { a.rank > b.rank }
+
+// The rules that have begun, on one link or on all, in a heap for each kind of fault.
+type Rules { heaps: List<Heap<Rule>> = FaultKind.all.map(_ => Heap<Rule>()) }
+
+fn Rules.add(edit self, rule: Rule) { @heaps[Int(kind_of(rule.fault))].push(rule, outranks) }
+
+// A rule that has ended stays in its heap until it comes to the top.
+fn Rules.in_force(edit self, kind: FaultKind, now: Duration) -> Rule? {
+  edit heap = @heaps[Int(kind)]
+  while heap.peek() is some(rule) and rule.period.end is some(end) and end <= now {
+    heap.pop(outranks)
+  }
+
+  try heap.peek()
 }
 
-// A later condition overrides just the faults that it names.
-fn Network.quality(self, link: (HostId, HostId), now: Duration) -> Quality {
-  var quality = Quality {}
-  for condition in @conditions {
-    if condition.link is some(other) and other != link { continue }
-    if not condition.period.has(now) { continue }
+// A script may have a line for every link, or for every second, so a message mustn't read them all.
+pub type Network {
+  upcoming: List<Rule>,  // The next to begin is last.
+  on_all_links: Rules = Rules {},
+  by_link: Map<(HostId, HostId), Rules> = Map(),
+  now: Duration = 0s,
+  rng: Rng,
+  pub readonly traffic: Traffic = Traffic {},
+}
+
+pub fn Network.new(conditions: [Condition], seed: u64) -> Network {
+  var upcoming = List<Rule>()
+  for condition in conditions {
     for fault in condition.faults {
-      match fault {
-        :loss(percent) => quality.loss = percent
-        :repeat(percent) => quality.repeat = percent
-        :delay(delay) => quality.delay = delay
-      }
+      upcoming.push(Rule {
+        rank: upcoming.size,
+        link: condition.link,
+        period: condition.period,
+        fault,
+      })
     }
   }
 
+  upcoming.sort_by(rule => -rule.period.start)
+  Network { upcoming, rng: random.new(seed) }
+}
+
+fn Network.advance_to(edit self, now: Duration) {
+  require now >= @now
+
+  @now = now
+  while @upcoming.last() is some(rule) and rule.period.start <= now {
+    if rule.link is some(link) {
+      @by_link.get_or_insert_by(link, () => Rules {}).add(rule)
+    } else {
+      @on_all_links.add(rule)
+    }
+
+    _ = @upcoming.pop()
+  }
+}
+
+fn Network.fault(edit self, kind: FaultKind, link: (HostId, HostId)) -> Fault? {
+  general = @on_all_links.in_force(kind, @now)
+  if edit @by_link.get(link) is some(rules) and rules.in_force(kind, @now) is some(own) {
+    if not (general is some(other) and outranks(other, own)) { return own.fault }
+  }
+
+  general?.fault
+}
+
+// A later condition overrides just the faults that it names.
+fn Network.quality(edit self, link: (HostId, HostId), now: Duration) -> Quality {
+  @advance_to(now)
+  var quality = Quality {}
+  if @fault(:loss, link) is some(:loss(percent)) { quality.loss = percent }
+  if @fault(:repeat, link) is some(:repeat(percent)) { quality.repeat = percent }
+  if @fault(:delay, link) is some(:delay(delay)) { quality.delay = delay }
   quality
 }
 
 // Returns how long each copy of a message takes to arrive, so the list is empty if it's lost. A
-// host's message to itself doesn't cross the network.
+// host's message to itself doesn't cross the network. `now` may never go back.
 pub fn Network.carry(edit self, from: HostId, to: HostId, now: Duration) -> List<Duration> {
   if from == to { return [0s] }
 
