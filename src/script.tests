@@ -100,6 +100,8 @@ test problem_in {
   "job k on a: nap"                        => "expected 'lock RESOURCE', 'unlock RESOURCE' or 'work TIME', not 'nap'"
   "job k on a at -1s"                      => "expected a time in whole milliseconds, such as 20ms or 1.5s, not '-1s'"
   "retry 5us"                              => "expected a time in whole milliseconds, such as 20ms or 1.5s, not '5us'"
+  "job k on a: work 500ns"                 => "expected a time in whole milliseconds, such as 20ms or 1.5s, not '500ns'"
+  "crash a at 1.0005ms"                    => "expected a time in whole milliseconds, such as 20ms or 1.5s, not '1.0005ms'"
   "retry 0s"                               => "retry has to be at least 1ms"
   "network"                                => "expected a colon and at least one fault"
   "network: fire"                          => "expected 'loss N%', 'repeat N%' or 'delay TIME[..TIME]', not 'fire'"
