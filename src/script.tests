@@ -1,3 +1,5 @@
+import decimal
+
 test "a script with every kind of statement" {
   workload = parse("""
     # Two hosts.
@@ -69,6 +71,23 @@ test "the last retry line wins" {
 
 test "a byte-order mark and tabs are allowed" {
   expect parse("\u{feff}host\ta:\tr") == parse("host a: r")
+}
+
+// The same time in each of the ways that it may be written.
+fn spellings(ns: Int) -> List<Text> {
+  seconds = decimal.text(ns, 9)
+  ["{ns}ns", "+{ns}ns", "{decimal.text(ns, 6)}ms", "{seconds}s", "{seconds}sec", "PT{seconds}S"]
+}
+
+test "a time is read exactly if it's whole milliseconds, and is refused if not" (ms: u32) {
+  extra_ns = each(0, 1, 999, 1000, 999_999)
+  for word in spellings(Int(ms) * 1_000_000 + extra_ns) {
+    if extra_ns == 0 {
+      expect parse_time(word) == Duration.from_ms(ms)
+    } else {
+      expect parse_time(word) fails Problem { .. }
+    }
+  }
 }
 
 fn problem_in(line: Str) -> Text {
