@@ -193,8 +193,16 @@ fn parse_period(words: [Str]) -> Period {
   }
 }
 
+// The library rounds down to the microsecond. That takes a negative time away from zero, so the two
+// signs give the same length only if nothing was rounded.
+fn exact_length(word: Str) -> Duration? {
+  length = try time.parse_duration(word)
+  negated = try time.parse_duration("-{word.trim_prefix("+").trim_prefix("-")}")
+  if length.abs() == negated.abs() { length } else { none }
+}
+
 fn parse_time(word: Str) -> Duration {
-  if time.parse_duration(word) is some(length) and length >= 0s and length.micros() % 1000 == 0 {
+  if exact_length(word) is some(length) and length >= 0s and length.micros() % 1000 == 0 {
     return length
   }
 
