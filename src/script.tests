@@ -127,6 +127,7 @@ test problem_in {
   "network: loss 101%"                     => "expected a rate from 0% to 100%, not '101%'"
   "network: loss nan%"                     => "expected a rate from 0% to 100%, not 'nan%'"
   "network: delay 2s..1s"                  => "the delay '2s..1s' has to give its shorter time first"
+  "network: delay 10ms...5s"               => "expected two dots in the delay '10ms...5s'"
   "link a to a: loss 1%"                   => "a link joins two different hosts"
   "crash a until 1s"                       => "expected '[at TIME] [for TIME]', not 'until 1s'"
 }
