@@ -90,6 +90,18 @@ test "a time is read exactly if it's whole milliseconds, and is refused if not" 
   }
 }
 
+test "a delay has just the two times that were written, with two dots between them" (a: u8, b: u8) {
+  (least, most) = (min(a, b), max(a, b))
+  separator = each("..", ".", "...", "....", "-", "…")
+  range = "{least}ms{separator}{most}s"
+  if separator == ".." {
+    expect parse_delay(range)
+      == Delay { least: Duration.from_ms(least), most: Duration.from_seconds(most) }
+  } else {
+    expect parse_delay(range) fails Problem { .. }
+  }
+}
+
 fn problem_in(line: Str) -> Text {
   _ = parse("host a: r\nhost b\njob j on a\n{line}") catch e {
     return if e.line_number == 4 { e.problem } else { "the wrong line" }
