@@ -171,6 +171,11 @@ fn parse_percent(word: Str) -> Percent {
 }
 
 fn parse_delay(range: Str) -> Delay {
+  // A third dot would pass for a decimal point.
+  if range.contains("...") {
+    fail Problem { text: "expected two dots in the delay '{range}'" }
+  }
+
   (first, second) = range.cut_text("..")
   least = parse_time(first)
   most = parse_time(second else first)
