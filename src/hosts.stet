@@ -130,6 +130,18 @@ pub fn Host.handle(edit self, input: Input) -> List<Action> {
     @locks.get(resource) is some(lock) and has_kept_queue(lock, was, input)
   }
 
+  // No request or release is ignored. A released request is out of the queue, even if it never held
+  // the lock, so an aborted job can't be left to block those behind it.
+  claim if input is :receive(envelope) and envelope.message is :acquire(request) {
+    @locks.get(request.resource) is some(lock) and not lock.is_new(request)
+  }
+
+  claim if input is :receive(envelope) and envelope.message is :release(request) {
+    @locks.get(request.resource) is some(lock)
+      and not lock.is_new(request)
+      and not lock.queue.has(request)
+  }
+
   // A lock tells its new holder, answers every repeat, and sends each probe on to its holder.
   claim every request: Request {
     if @has_granted(request) {
