@@ -7,6 +7,13 @@
   The price is that a host that never returns blocks everyone who needs its locks.
 - **May a job give up waiting?** The spec doesn't say, and here it can't, for the same reason. A
   wait ends only when the lock is granted or the job is aborted.
+- **Should retries slow down during a long wait?** Here they don't, so long waits are costly even
+  with no deadlock. If 1,000 jobs each wait for the one before, and the first works for a minute,
+  that's 300 million messages and about four minutes to simulate. A longer `retry` cuts that.
+  Backing off would too, but a cycle would then be found later after a loss or an outage.
+- **Should `#` inside a word begin a comment?** Here it does, so `lock row#1, lock row#2` is read as
+  `lock row`. If the host's line names them that way too, the script is accepted, and its deadlock
+  never happens. Refusing that, or allowing `#` in names, would break `lock row# a comment`.
 
 ## Rules that must always hold
 1. Every real cycle is broken, once its hosts are up and some of their messages get through.
@@ -30,4 +37,6 @@
 - A host's messages to itself arrive at once, suffer no faults and aren't counted. One that reaches a
   host that's down is dropped, but isn't counted as lost.
 - A wait's first probe goes out at its host's next retry, so even a cycle on one host takes that long.
+- The report says that no job holds a resource if its grant or its release hasn't arrived, though
+  the resource's host still has it locked.
 - A run stops as soon as every job has ended. Nothing happens at the instant of `--until` or after.

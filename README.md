@@ -58,7 +58,8 @@ Without `at`, the time is 0s, and without `for`, it lasts forever. `#` begins a 
   it's flagged, the job sends a fresh one. src/probes.stet has the argument.
 - **Retries.** At each retry a waiting job resends its request, its own probe, and the latest probe
   from each job behind it. So a loss costs one hop and not a whole lap. The price is traffic: a cycle
-  of 300 jobs in the worst order takes about 2 million messages, and over a second to simulate.
+  of 300 jobs in the worst order takes about 2 million messages, and over a second to simulate. A
+  long chain of waiting jobs is costly too, even with no cycle, for as long as it waits.
 - **Crashes.** Jobs, locks and the clock are on disk and survive. The host loses its timers, the probes
   that it was relaying and the messages that arrive while it's down. Work in progress starts again.
 
@@ -91,16 +92,19 @@ of its launch (safety/overlap.stet), and that such a cycle can't have come apart
 - Whatever a job gives up is remembered until its release is acknowledged, even across a crash. Each
   retry sends all such releases, and every wait's request and probes. While there are any, the host
   has asked for its retry timer.
-- A lock's queue is in order of arrival, only its holder's release takes the lock from the holder, and
-  a request that it has already heard of or released is never queued again.
+- A lock's queue is in order of arrival, and only its holder's release takes the lock from the holder.
+  A release always takes its request out of the queue, and a request that the lock has already heard
+  of or released is never queued again.
 
 It's also proved that a script's jobs are listed by their start, which gives them their ages. The
 compiler checks that the script reader, the simulator and the report use no real clock, fresh random
 numbers or other input, so that a seed repeats its run.
 
-**Where the proofs stop.** They don't say that a cycle is ever found, or that the program never
-panics. They take a crash to be what `Host.restart` makes of it, so jobs, locks and the clock survive.
-They end at the actions that hosts return, and don't cover what the simulator prints about them.
+**Where the proofs stop.** They don't say that a cycle is ever found, that a job ever gets its lock,
+or that the program never panics. They take a crash to be what `Host.restart` makes of it, so jobs,
+locks and the clock survive. A cycle only counts if one job on it is younger than all the others, so
+they rely on the simulator to give each job a different age. They end at the actions that hosts
+return, and don't cover what the simulator prints about them.
 
 **Checked on every run:** a host panics if it's given another host's message or job, or a job that
 it has already started, which the proofs rely on. And an observer, which shares no rule with the
@@ -110,6 +114,7 @@ cycles in the report.
 **Only tested:**
 - That every cycle is broken in the end, and every job ends: on 10,000 random workloads against a
   hostile network, and 2,000 random scripts in the simulator.
+- That a job takes the steps that its script gives, in order.
 - That of two jobs that start together, the one on the later line is younger.
 - The rest of the script reader, the simulator's faults and timers, the observer and the report, with
   up to 100,000 jobs.
