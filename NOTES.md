@@ -1,16 +1,6 @@
 # Notes
 
 ## Open questions
-- **Should a crash kill the host's jobs?** The spec leaves crashes to the builder. Here a host keeps
-  its jobs and locks on disk, so a crash frees nothing. If it killed jobs, it could break a cycle
-  just after a probe had passed, no host could know in time, and that cycle would lose two jobs.
-  The price is that a host that never returns blocks everyone who needs its locks.
-- **May a job give up waiting?** The spec doesn't say, and here it can't, for the same reason. A
-  wait ends only when the lock is granted or the job is aborted.
-- **Should retries slow down during a long wait?** Here they don't, so long waits are costly even
-  with no deadlock. If 1,000 jobs each wait for the one before, and the first works for a minute,
-  that's 300 million messages and about four minutes to simulate. A longer `retry` cuts that.
-  Backing off would too, but a cycle would then be found later after a loss or an outage.
 - **Should `#` inside a word begin a comment?** Here it does, so `lock row#1, lock row#2` is read as
   `lock row`. If the host's line names them that way too, the script is accepted, and its deadlock
   never happens. Refusing that, or allowing `#` in names, would break `lock row# a comment`.
@@ -24,6 +14,12 @@
 6. The same script and seed always give the same report.
 
 ## Other rules
+- A crash doesn't kill a host's jobs or free their locks, so a host that never returns blocks
+  everyone who needs them. Otherwise a crash could break a cycle just after a probe had passed, no
+  host could know in time, and that cycle would lose two jobs.
+- A job can't give up waiting, for the same reason. A wait ends only when the lock is granted or the
+  job is aborted.
+- Retries don't back off, however long a wait lasts.
 - An aborted job releases its locks and doesn't run again.
 - A job that's due while its host is down starts at the restart, and keeps the age that its `at` gives.
 - Crashes of one host that overlap or touch are one outage.
