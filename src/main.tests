@@ -111,6 +111,40 @@ test "a second lap round a false cycle costs no job either" with scenarios {
   })
 }
 
+test "names may contain #, and their deadlock is found" with scenarios {
+  with_tool(() => {
+    input = """
+      #two rows
+      host db: row#1, row#2 #both here
+      job pay#1 on db: lock row#1, work 10ms, lock row#2\t# after a tab
+      job pay#2 on db: lock row#2, work 10ms, lock row#1
+      """
+    stdout = """
+      pay#2 was aborted at 100ms, as the youngest job on this cycle:
+        pay#2 waits for row#1, held by pay#1
+        pay#1 waits for row#2, held by pay#2
+
+      JOB    HOST  START  OUTCOME
+      pay#1  db    0s     finished at 100ms
+      pay#2  db    0s     aborted at 100ms
+
+      Jobs: 1 finished, 1 aborted, 0 unfinished
+      Messages: 0 sent, 0 lost, 0 repeated
+
+      """
+    expect run_command("-", input: input) == CommandResult { stdout }
+  })
+}
+
+test "a # that touches a word doesn't begin a comment" with scenarios {
+  with_tool(() => {
+    problem =
+      "expected 'lock RESOURCE', 'unlock RESOURCE' or 'work TIME', not 'lock row# a comment'"
+    expect run_command("-", input: "host db: row\njob j on db: lock row# a comment\n")
+      == CommandResult { exit_code: 2, stderr: "deadlock: line 2: {problem}\n" }
+  })
+}
+
 test "bad input is refused with exit code 2" with scenarios {
   with_tool(() => {
     expect run_command("x")
