@@ -73,6 +73,53 @@ test "a byte-order mark and tabs are allowed" {
   expect parse("\u{feff}host\ta:\tr") == parse("host a: r")
 }
 
+const statements: List<Text> = [
+  "host east: disk, tape",
+  "host west",
+  "job j on west at 1s: lock disk, work 20ms, unlock disk, lock tape",
+  "network for 3s: loss 10%, delay 1ms..9ms",
+  "link west to east at 1s: repeat 5%",
+  "crash east at 2s for 1s",
+  "retry 50ms",
+]
+
+// The script of all those statements, with `line` in place of one of them.
+fn script_with(index: Size, line: Str) -> Text {
+  var lines = copy statements
+  lines[index] = line
+  lines.join("\n")
+}
+
+fn reading_of(script: Str) -> Workload? {
+  parse(script) catch _ { none }
+}
+
+test "wherever a # is put, the rest of its line is ignored just if it begins a comment" {
+  index = each(0..statements.size)
+  line = statements[index].replace(" ", each(" ", "\t"))
+  for at in 0..=line.size {
+    (before, after) = (line[..at], line[at..])
+    marked = reading_of(script_with(index, "{before}#{after}"))
+    cut_short = reading_of(script_with(index, before))
+    if at == 0 or line[at - 1] is ' ' | '\t' {
+      expect marked == cut_short
+    } else {
+      expect marked is none or marked != cut_short
+    }
+  }
+}
+
+test "a name keeps each # that's in it" {
+  name = each("a#", "a#1", "a##b#", "é#", "a\u{a0}#")
+  workload = parse("host {name}: {name} # one\njob {name} on {name}: lock {name}, work 1s\t#two #")
+  steps: List<Step> = [:lock(ResourceId { number: 0, host: 0 }), :work(1s)]
+  expect workload == Workload {
+    hosts: [name],
+    resources: [name],
+    jobs: [PlannedJob { name, host: 0, start: 0s, steps }],
+  }
+}
+
 // The same time in each of the ways that it may be written.
 fn spellings(ns: Int) -> List<Text> {
   seconds = decimal.text(ns, 9)
