@@ -1,9 +1,7 @@
 # Notes
 
 ## Open questions
-- **Should `#` inside a word begin a comment?** Here it does, so `lock row#1, lock row#2` is read as
-  `lock row`. If the host's line names them that way too, the script is accepted, and its deadlock
-  never happens. Refusing that, or allowing `#` in names, would break `lock row# a comment`.
+None.
 
 ## Rules that must always hold
 1. Every real cycle is broken, once its hosts are up and some of their messages get through.
@@ -12,6 +10,7 @@
 4. A job that isn't on a cycle is never aborted, even if it's queued behind one.
 5. Two jobs never hold the same resource, whatever is lost, repeated, reordered or crashed.
 6. The same script and seed always give the same report.
+7. No part of a script is ever silently ignored, except a comment.
 
 ## Other rules
 - A crash doesn't kill a host's jobs or free their locks, so a host that never returns blocks

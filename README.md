@@ -44,7 +44,8 @@ script or option, 3 if output was lost, and 4 if the hosts were caught breaking 
 | `crash east at 1s for 500ms` | The host is down for that time. |
 | `retry 100ms` | How often hosts resend. This is the default. |
 
-Without `at`, the time is 0s, and without `for`, it lasts forever. `#` begins a comment.
+Without `at`, the time is 0s, and without `for`, it lasts forever. `#` begins a comment at the start
+of a line, or after a space or a tab. Anywhere else it's an ordinary character, as in `row#1`.
 
 ## The rules that hosts follow
 

@@ -35,8 +35,16 @@ pub fn parse(script: Str) -> Workload uses nothing {
   parser.workload
 }
 
+fn without_comment(line: Str) -> Str {
+  for at, byte in line.bytes {
+    if byte == '#' and (at == 0 or line[at - 1] is ' ' | '\t') { return line[..at] }
+  }
+
+  line
+}
+
 fn Parser.read_line(edit self, line: Str) {
-  (statement, _) = line.cut('#')
+  statement = without_comment(line)
   if statement.chars.any(c => c != '\t' and c.is_unsafe_to_print()) {
     fail Problem { text: "the line has a control character" }
   }
