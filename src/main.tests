@@ -145,6 +145,27 @@ test "a # that touches a word doesn't begin a comment" with scenarios {
   })
 }
 
+test "lines may end in CR LF, but not in a carriage return alone" with scenarios {
+  with_tool(() => {
+    expect run_command("-", input: "# a comment\rhost a: x\rjob j on a: lock x\r")
+      == CommandResult {
+        exit_code: 2,
+        stderr: "deadlock: line 1: the line has more text after a carriage return\n",
+      }
+
+    stdout = """
+      JOB  HOST  START  OUTCOME
+      j    a     0s     finished at 0s
+
+      Jobs: 1 finished, 0 aborted, 0 unfinished
+      Messages: 0 sent, 0 lost, 0 repeated
+
+      """
+    expect run_command("-", input: "# one\r\nhost a: x # two\r\njob j on a: lock x\r\n")
+      == CommandResult { stdout }
+  })
+}
+
 test "bad input is refused with exit code 2" with scenarios {
   with_tool(() => {
     expect run_command("x")
