@@ -120,6 +120,21 @@ test "a name keeps each # that's in it" {
   }
 }
 
+test "a carriage return anywhere inside a line is refused, with that line's number" {
+  index = each(0..statements.size)
+  line = each(statements[index], "{statements[index]} # a comment", "# a comment")
+  ending = each("\n", "\r\n")
+  for at in 0..line.size {
+    text = script_with(index, "{line[..at]}\r{line[at..]}").replace("\n", ending)
+    _ = parse(text) catch e {
+      expect e.line_number == index + 1
+      continue
+    }
+
+    panic("the script was accepted")
+  }
+}
+
 // The same time in each of the ways that it may be written.
 fn spellings(ns: Int) -> List<Text> {
   seconds = decimal.text(ns, 9)
