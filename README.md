@@ -45,7 +45,8 @@ script or option, 3 if output was lost, and 4 if the hosts were caught breaking 
 | `retry 100ms` | How often hosts resend. This is the default. |
 
 Without `at`, the time is 0s, and without `for`, it lasts forever. `#` begins a comment at the start
-of a line, or after a space or a tab. Anywhere else it's an ordinary character, as in `row#1`.
+of a line, or after a space or a tab. Anywhere else it's an ordinary character, as in `row#1`. Lines
+end in LF or CR LF. A carriage return with more text after it on its line is refused, even in a comment.
 
 ## The rules that hosts follow
 

@@ -44,6 +44,11 @@ fn without_comment(line: Str) -> Str {
 }
 
 fn Parser.read_line(edit self, line: Str) {
+  // In a comment, it would hide what looks like the next line.
+  if line.find('\r') is some(at) and at < line.size - 1 {
+    fail Problem { text: "the line has more text after a carriage return" }
+  }
+
   statement = without_comment(line)
   if statement.chars.any(c => c != '\t' and c.is_unsafe_to_print()) {
     fail Problem { text: "the line has a control character" }
