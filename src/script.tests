@@ -195,6 +195,7 @@ test problem_in {
   "retry 5us"                              => "expected a time in whole milliseconds, such as 20ms or 1.5s, not '5us'"
   "job k on a: work 500ns"                 => "expected a time in whole milliseconds, such as 20ms or 1.5s, not '500ns'"
   "crash a at 1.0005ms"                    => "expected a time in whole milliseconds, such as 20ms or 1.5s, not '1.0005ms'"
+  "retry 1.0000000001s"                    => "expected a time in whole milliseconds, such as 20ms or 1.5s, not '1.0000000001s'"
   "retry 0s"                               => "retry has to be at least 1ms"
   "network"                                => "expected a colon and at least one fault"
   "network: fire"                          => "expected 'loss N%', 'repeat N%' or 'delay TIME[..TIME]', not 'fire'"
