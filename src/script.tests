@@ -152,6 +152,13 @@ test "a time is read exactly if it's whole milliseconds, and is refused if not" 
   }
 }
 
+test "however many zeros follow a time's point, a digit after them isn't ignored" {
+  (before, unit) = each(("1", "ms"), ("1", "s"), ("1.5m1", "s"), ("1", "m30s"), ("PT1", "S"))
+  zeros = "0".repeat(each(5..40))
+  expect parse_time("{before}.{zeros}{unit}") == parse_time("{before}{unit}")
+  expect parse_time("{before}.{zeros}1{unit}") fails Problem { .. }
+}
+
 test "a delay has just the two times that were written, with two dots between them" (a: u8, b: u8) {
   (least, most) = (min(a, b), max(a, b))
   separator = each("..", ".", "...", "....", "-", "…")
