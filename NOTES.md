@@ -23,7 +23,7 @@ None.
 - A job that's due while its host is down starts at the restart, and keeps the age that its `at` gives.
 - Crashes of one host that overlap or touch are one outage.
 - A script is refused if a job locks what it holds or unlocks what it doesn't, or if a time isn't a
-  whole number of milliseconds. Digits that are finer than a nanosecond are ignored.
+  whole number of milliseconds.
 - Hosts, resources and jobs each have their own names, of one word.
 - A script may begin with a byte-order mark, and have tabs between words.
 - Where `network` and `link` lines overlap, the later line wins for the faults that it names. What

@@ -219,9 +219,30 @@ fn exact_length(word: Str) -> Duration? {
   if length.abs() == negated.abs() { length } else { none }
 }
 
+const digits = ascii_set("0123456789")
+
+// No longer fraction of any unit, even of a year, comes to whole milliseconds.
+const max_places = 10
+
+// The library drops whatever is finer than a nanosecond, for both signs alike. So a fraction's last
+// digit, apart from zeros, has to make a difference.
+fn has_ignored_digit(word: Str) -> Bool {
+  for point, byte in word.bytes {
+    if byte != '.' { continue }
+    end = word.bytes.skip(point + 1, digits)
+    places = word[point + 1..end].trim_end_chars("0").size
+    if places == 0 { continue }
+
+    shortened = "{word[..point + places]}0{word[end..]}"
+    if places > max_places or exact_length(shortened) == exact_length(word) { return true }
+  }
+
+  false
+}
+
 fn parse_time(word: Str) -> Duration {
   if exact_length(word) is some(length) and length >= 0s and length.micros() % 1000 == 0 {
-    return length
+    if not has_ignored_digit(word) { return length }
   }
 
   fail Problem { text: "expected a time in whole milliseconds, such as 20ms or 1.5s, not '{word}'" }

@@ -159,6 +159,11 @@ test "however many zeros follow a time's point, a digit after them isn't ignored
   expect parse_time("{before}.{zeros}1{unit}") fails Problem { .. }
 }
 
+test "a long fraction is read just if it comes to whole milliseconds" {
+  expect parse_time("0.0009765625d") == 84_375ms
+  expect parse_time(each("0.0166666666667m", "1000000.1ns", "1000.0001us")) fails Problem { .. }
+}
+
 test "a delay has just the two times that were written, with two dots between them" (a: u8, b: u8) {
   (least, most) = (min(a, b), max(a, b))
   separator = each("..", ".", "...", "....", "-", "…")
