@@ -55,6 +55,29 @@ test "jobs that can't finish are reported, with exit code 1" with scenarios {
   })
 }
 
+test "--until isn't blamed for jobs on a host that's down for good" with scenarios {
+  with_tool(() => {
+    input = """
+      host a: x
+      host b
+      job j on b: lock x, work 1h
+      job k on b at 2h: lock x
+      crash b at 500ms
+      """
+    stdout = """
+      JOB  HOST  START  OUTCOME
+      j    b     0s     still has work to do
+      k    b     7200s  not started
+
+      Jobs: 0 finished, 0 aborted, 2 unfinished
+      Messages: 2 sent, 0 lost, 0 repeated
+      Hosts still down: b
+
+      """
+    expect run_command("-", input: input) == CommandResult { exit_code: 1, stdout }
+  })
+}
+
 test "a seed gives the same run each time, and another seed another" with scenarios {
   with_tool(() => {
     first = run_command("cycle.txt --seed 7")
