@@ -119,6 +119,22 @@ test "a run with nothing left to happen isn't said to be cut off" {
   expect outcome.fates == [:not_started] and outcome.cut_off is none
 }
 
+// These jobs lock nothing, so all that really happens is told.
+test "a run is said to be cut off just if more would happen with more time" {
+  jobs = each("job j on a: work 9s", "job j on a at 4s", "job j on a: work 9s\njob k on b at 4s")
+  first = each("", "crash a at 1s", "crash a at 1s for 0s", "crash a at 1s for 4s", "crash a at 3s")
+  second = "crash {each("a", "b")} at {each(2..=6)}s {each("", "for 1s", "for 20s")}"
+  text = "host a\nhost b\n{jobs}\n{first}\n{second}"
+  outcome = run(script.parse(text), 1, 3s, (_, _) => {})
+  expect (outcome.cut_off is not none) == happenings_in(text).any(((at, _)) => at >= 3s)
+}
+
+test "a message that's still on its way counts, unless its host is down for good" {
+  text = "host a: r\nhost b\njob j on b: lock r\nnetwork: delay 2h\ncrash b at 1ms\n"
+  expect outcome_of(text).cut_off == 1h
+  expect outcome_of(text + "crash a at 1s").cut_off is none
+}
+
 test "an event that breaks a rule ends the run" {
   workload = script.parse("host a\njob j on a")
   job = workload.job_id(0)
