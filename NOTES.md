@@ -35,3 +35,6 @@ None.
 - The report says that no job holds a resource if its grant or its release hasn't arrived, though
   the resource's host still has it locked.
 - A run stops as soon as every job has ended. Nothing happens at the instant of `--until` or after.
+- The report says that `--until` stopped the run unless all that's left was canceled by a crash, or
+  is due on a host whose outage has begun and never ends. Anything else counts, even if it couldn't
+  help a job, such as a live host's later crash.

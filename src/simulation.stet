@@ -80,7 +80,11 @@ pub fn run<E>(
   var simulation = Simulation(workload, seed)
   while simulation.ended_count < workload.jobs.size {
     entry = simulation.agenda.pop(is_sooner) else break
-    if entry.due >= until { return simulation.outcome(cut_off: until) }
+
+    // The limit is only to blame if it keeps something from happening.
+    if entry.due >= until and simulation.would_affect_host(entry.occurrence) {
+      return simulation.outcome(cut_off: until)
+    }
 
     simulation.now = entry.due
     simulation.carry_out(entry.occurrence)
@@ -122,27 +126,37 @@ fn Simulation.schedule(edit self, delay: Duration, occurrence: Occurrence) {
   @next_serial += 1
 }
 
+// A host that's down notices nothing but the end of its outage, and no host notices a canceled
+// timer.
+fn Simulation.would_affect_host(self, occurrence: Occurrence) -> Bool {
+  match occurrence {
+    :start(id) => not @machines[id.host].is_down()
+    :arrive(envelope) => not @machines[envelope.message.destination()].is_down()
+    :timer(host, crash_count, _) => crash_count == @machines[host].crash_count
+    :crash(host) => not @machines[host].is_down()
+    :restart(host) => @machines[host].outages == 1
+  }
+}
+
 fn Simulation.carry_out(edit self, occurrence: Occurrence) {
   proved require is_genuine(occurrence, @fleet)
 
+  affects_host = @would_affect_host(occurrence)
   match occurrence {
     :start(id) => @start(id)
-    :arrive(envelope) => {
-      host = envelope.message.destination()
-      if not @machines[host].is_down() { @give(host, :receive(envelope)) }
+    :arrive(envelope) => if affects_host {
+      @give(envelope.message.destination(), :receive(envelope))
     }
-    :timer(host, crash_count, timer) => {
-      if crash_count == @machines[host].crash_count { @give(host, :timer(timer)) }
-    }
+    :timer(host, _, timer) => if affects_host { @give(host, :timer(timer)) }
     :crash(host) => {
+      if affects_host { @untold.push(:crashed(host)) }
       edit machine = @machines[host]
-      if not machine.is_down() { @untold.push(:crashed(host)) }
       machine.outages += 1
       machine.crash_count += 1
     }
     :restart(host) => {
       @machines[host].outages -= 1
-      if @machines[host].is_down() { return }
+      if not affects_host { return }
 
       @untold.push(:restarted(host))
       @give(host, :restart)
