@@ -78,6 +78,44 @@ test "--until isn't blamed for jobs on a host that's down for good" with scenari
   })
 }
 
+test "--until is named while a live host is still retrying" with scenarios {
+  with_tool(() => {
+    stdout = """
+      JOB  HOST  START  OUTCOME
+      j    b     0s     still waits for x, which no job holds
+
+      Jobs: 0 finished, 0 aborted, 1 unfinished
+      Messages: 10 sent, 0 lost, 0 repeated
+      Hosts still down: a
+      Stopped at 1s, the limit set by --until
+
+      """
+    expect run_command("- --until 1s", input: "host a: x\nhost b\njob j on b: lock x\ncrash a\n")
+      == CommandResult { exit_code: 1, stdout }
+  })
+}
+
+test "a job that holds no lock repeats its request, and sends no probe" with scenarios {
+  with_tool(() => {
+    input = """
+      host a: x
+      host b: y
+      job first on a: lock x, work 950ms
+      job second on b: lock y, unlock y, lock x
+      """
+    stdout = """
+      JOB     HOST  START  OUTCOME
+      first   a     0s     finished at 950ms
+      second  b     0s     finished at 951ms
+
+      Jobs: 2 finished, 0 aborted, 0 unfinished
+      Messages: 12 sent, 0 lost, 0 repeated
+
+      """
+    expect run_command("-", input: input) == CommandResult { stdout }
+  })
+}
+
 test "a seed gives the same run each time, and another seed another" with scenarios {
   with_tool(() => {
     first = run_command("cycle.txt --seed 7")
