@@ -81,6 +81,13 @@ pub fn Host.handle(edit self, input: Input) -> List<Action> {
     if action is :send(envelope) { envelope.from == @id and @may_send(envelope.message, input) }
   }
 
+  // A job that holds no lock sends no probe, of its own or another's.
+  claim every action in result {
+    if action is :send(envelope) and envelope.message is :probe_lock(resource, probe) {
+      any id: JobId { @carries_to(id, resource, probe) and @holds_a_lock(id) }
+    }
+  }
+
   // A confirmed probe aborts its job, and no timer, crash, other job's probe or probe from another
   // wait ever does.
   claim every id: JobId {

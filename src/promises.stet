@@ -17,6 +17,15 @@ pub spec fn Host.holds_resource(self, id: JobId, resource: ResourceId) -> Bool {
   }
 }
 
+spec fn Host.holds_a_lock(self, id: JobId) -> Bool {
+  @jobs.get(id) is some(job) and job.held.size > 0
+}
+
+// Whether the job waits for the resource, and has the probe to send there.
+spec fn Host.carries_to(self, id: JobId, resource: ResourceId, probe: Probe) -> Bool {
+  @wait_of(id) is some(wait) and wait.request.resource == resource and wait.carries(probe)
+}
+
 pub spec fn Host.has_no_jobs(self) -> Bool { @jobs.is_empty() }
 
 // The job neither waits for the request nor holds it, and never will.
