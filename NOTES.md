@@ -11,6 +11,7 @@ None.
 5. Two jobs never hold the same resource, whatever is lost, repeated, reordered or crashed.
 6. The same script and seed always give the same report.
 7. No part of a script is ever silently ignored, except a comment.
+8. A job that holds no lock never sends a probe.
 
 ## Other rules
 - A crash doesn't kill a host's jobs or free their locks, so a host that never returns blocks

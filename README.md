@@ -52,7 +52,8 @@ end in LF or CR LF. A carriage return with more text after it on its line is ref
 
 - **Probes.** A waiting job's probe goes to the host of the resource, and from there to the job that
   holds it. If that job is waiting too, it passes the probe on. A probe has three things: the wait
-  that launched it, the logical time of its launch, and one flag.
+  that launched it, the logical time of its launch, and one flag. A job that holds no lock can't be
+  on a cycle, so it sends no probe, and only repeats its request.
 - **The victim** is the youngest job on the cycle: the one with the latest `at`, or in a tie the later
   line. A probe only gets past older jobs, and only ever aborts its own job when it comes home.
 - **Confirming.** Messages carry Lamport clocks. The flag is set if the probe passes a wait that began

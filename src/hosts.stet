@@ -344,11 +344,14 @@ fn Host.owed_messages(self) -> List<Message> {
     invariant every message in messages { @owes(message) }
     invariant every request in @unacknowledged_releases { messages.has(:release(request)) }
     invariant every other: JobId {
-      if not _rest.has(other) and @wait_of(other) is some(wait) { has_all_for(wait, messages) }
+      if not _rest.has(other) { @has_all_for(other, messages) }
     }
 
     wait = job.wait else continue
     messages.push(:acquire(wait.request))
+
+    // Nobody can be waiting for a job that holds no lock, so it isn't on a cycle.
+    if job.held.is_empty() { continue }
     probes = wait.probes()
     for done, probe in probes {
       invariant every message in messages { @owes(message) }

@@ -94,6 +94,19 @@ test "a cycle loses just its youngest job, though every member probes at once" {
   expect members.count(number => cluster.latest(number) == :finished) == members.size - 1
 }
 
+test "a job sends no probe while it holds no lock, and does once it waits with one" {
+  var cluster = Cluster()
+  cluster.start(0, [lock(0), lock(1), work, unlock(1), lock(1)])
+  cluster.settle()
+  cluster.start(1, [lock(1), lock(0)])
+  cluster.retry()
+  expect cluster.settle_except(message => message is :probe_lock(_, _)).is_empty()
+
+  cluster.finish_work(0)
+  cluster.let_probes_run()
+  expect cluster.aborted() == [1]
+}
+
 test "two cycles lose a job each" {
   var cluster = Cluster()
   cluster.form_cycle([0, 2])
@@ -128,7 +141,7 @@ test "a crash loses the probes that a host was relaying" {
   cluster.start(0, [lock(0), work])
   cluster.start(1, [lock(1), lock(0)])
   cluster.settle()
-  cluster.start(2, [lock(1)])
+  cluster.start(2, [lock(2), lock(1)])
   cluster.let_probes_run()
   expect cluster.history(1).has(:relayed_probe(job(2)))
 
@@ -148,7 +161,7 @@ test "a stale probe doesn't abort a job that now waits for something else" {
   var cluster = Cluster()
   cluster.start(0, [lock(0), work])
   cluster.start(1, [lock(1), work])
-  cluster.start(2, [lock(0), lock(1)])
+  cluster.start(2, [lock(2), lock(0), lock(1)])
   cluster.settle()
   cluster.retry()
   probes = cluster.settle_except(message => message is :probe_lock(_, _))

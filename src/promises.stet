@@ -51,7 +51,7 @@ pub spec fn Host.owes(self, message: Message) -> Bool {
     :acquire(request) => @waits_for(request)
     :release(request) => @unacknowledged_releases.has(request)
     :probe_lock(resource, probe) => any id: JobId {
-      @wait_of(id) is some(wait) and wait.request.resource == resource and wait.carries(probe)
+      @carries_to(id, resource, probe) and @holds_a_lock(id)
     }
     :grant(_) | :released(_) | :probe_holder(_, _) => false
   }
@@ -177,9 +177,12 @@ spec fn Host.sends(self, message: Message, actions: [Action]) -> Bool {
   actions.has(:send(Envelope { from: @id, sent: @clock, message }))
 }
 
-spec fn has_all_for(wait: Wait, messages: [Message]) -> Bool {
+spec fn Host.has_all_for(self, id: JobId, messages: [Message]) -> Bool {
+  wait = @wait_of(id) else return true
   messages.has(:acquire(wait.request)) and every probe: Probe {
-    if wait.carries(probe) { messages.has(:probe_lock(wait.request.resource, probe)) }
+    if wait.carries(probe) and @holds_a_lock(id) {
+      messages.has(:probe_lock(wait.request.resource, probe))
+    }
   }
 }
 
