@@ -149,6 +149,63 @@ test "the trace shows each lap and crash, and then the same report" with scenari
   })
 }
 
+test "an aborted job's probe isn't passed on a minute later" with scenarios {
+  with_tool(() => {
+    input = """
+      host a: w, x, y, z
+      job keeper on a: lock w, work 90.05s
+      job old on a: lock x, work 10ms, lock z, work 60.05s, lock w
+      job mid on a: lock y, work 10ms, lock x
+      job young on a: lock z, work 10ms, lock y
+      """
+    stdout = """
+            0s  a: keeper starts
+            0s  a: keeper asks for w
+            0s  a: old starts
+            0s  a: old asks for x
+            0s  a: mid starts
+            0s  a: mid asks for y
+            0s  a: young starts
+            0s  a: young asks for z
+            0s  a: keeper locks w
+            0s  a: old locks x
+            0s  a: mid locks y
+            0s  a: young locks z
+          10ms  a: old asks for z
+          10ms  a: mid asks for x
+          10ms  a: young asks for y
+         100ms  a: old passes on a probe from mid
+         100ms  a: mid passes on a probe from young
+         100ms  a: old passes on a probe from young
+         100ms  a: young gets its probe back with the cycle confirmed, and is aborted
+         100ms  a: old locks z
+        60.15s  a: old asks for w
+         60.2s  a: old passes on a probe from mid
+        90.05s  a: keeper finishes
+        90.05s  a: old locks w
+        90.05s  a: old finishes
+        90.05s  a: mid locks x
+        90.05s  a: mid finishes
+
+      young was aborted at 100ms, as the youngest job on this cycle:
+        young waits for y, held by mid
+        mid waits for x, held by old
+        old waits for z, held by young
+
+      JOB     HOST  START  OUTCOME
+      keeper  a     0s     finished at 90.05s
+      old     a     0s     finished at 90.05s
+      mid     a     0s     finished at 90.05s
+      young   a     0s     aborted at 100ms
+
+      Jobs: 3 finished, 1 aborted, 0 unfinished
+      Messages: 0 sent, 0 lost, 0 repeated
+
+      """
+    expect run_command("- --trace", input: input) == CommandResult { stdout }
+  })
+}
+
 test "the examples show a stale probe and a false cycle, and neither costs a job" with scenarios {
   with_tool(() => {
     stale = run_command("stale.txt --trace").stdout
