@@ -34,9 +34,7 @@ fn is_picked_on(message: Message, youngest: Size) -> Bool {
   }
 }
 
-// Returns how many jobs were aborted.
-fn run_against_adversary(edit rng: Rng) -> Size {
-  job_count = rng.between(2, 7)
+fn after_adversary(edit rng: Rng, job_count: Size, moves: Size) -> Cluster {
   resource_count = rng.between(2, 7)
   var cluster = Cluster(), kept_back = List<Envelope>()
   for host in 0..host_count { cluster.advance_clock(host, rng.below(500)) }
@@ -44,7 +42,7 @@ fn run_against_adversary(edit rng: Rng) -> Size {
     cluster.start(number, random_steps(edit rng, resource_count))
   }
 
-  for _ in 0..1500 {
+  for _ in 0..moves {
     if rng.chance(0.01) { cluster.crash_and_restart(rng.below(host_count)) }
     if rng.chance(0.1) and rng.choice(kept_back) is some(envelope) { cluster.deliver(envelope) }
     if cluster.in_flight.is_empty() or rng.chance(0.03) {
@@ -62,6 +60,14 @@ fn run_against_adversary(edit rng: Rng) -> Size {
       if rng.chance(0.8) { cluster.deliver(envelope) }
     }
   }
+
+  cluster
+}
+
+// Returns how many jobs were aborted.
+fn run_against_adversary(edit rng: Rng) -> Size {
+  job_count = rng.between(2, 7)
+  var cluster = after_adversary(edit rng, job_count, 1500)
 
   // Once the network behaves, every job has to end, and the hosts have to fall quiet.
   for _ in 0..1000 {
@@ -87,4 +93,13 @@ test "the same holds over many fixed runs, which have plenty of cycles" {
   var rng = random.new(1), aborted = 0
   for _ in 0..10_000 { aborted += run_against_adversary(edit rng) }
   expect aborted > 5000
+}
+
+test "whatever the network did, an ended wait's probes die out once it behaves" {
+  set_time_limit(120s)
+  var rng = random.new(1)
+  for _ in 0..2000 {
+    var cluster = after_adversary(edit rng, 7, rng.below(1000))
+    expect cluster.outlived_waits() == []
+  }
 }

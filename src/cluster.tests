@@ -102,6 +102,20 @@ pub fn Cluster.let_probes_run(edit self) {
   }
 }
 
+// Runs as many retries as take three seconds by default, and returns the waits whose probes the
+// last one sends though their requests are no longer repeated.
+pub fn Cluster.outlived_waits(edit self) -> List<Request> {
+  for _ in 0..30 {
+    @settle()
+    @retry()
+  }
+
+  messages = @in_flight.map(envelope => envelope.message)
+  messages
+    .filter_map(message => if message is :probe_lock(_, probe) { probe.origin } else { none })
+    .filter(origin => not messages.has(:acquire(origin)))
+}
+
 pub fn Cluster.aborted(self) -> List<Size> {
   @events.filter_map(((id, event)) => if event is :aborted { id.number } else { none })
 }

@@ -153,6 +153,22 @@ test "a crash loses the probes that a host was relaying" {
   expect origins == [job(1)]
 }
 
+test "a victim's probes die out as soon on a long chain as on a short one, even after a crash" {
+  size = each(3, 60)
+  var cluster = Cluster()
+  for number in 0..size {
+    cluster.start(number, [lock(number), work, lock((number + 1) % size), work])
+  }
+
+  cluster.settle()
+  for number in 0..size { cluster.finish_work(number) }
+  cluster.let_probes_run()
+  expect cluster.aborted() == [size - 1]
+
+  cluster.crash_and_restart(each(0..3))
+  expect cluster.outlived_waits() == []
+}
+
 fn is_probe_coming_home(message: Message, number: Size) -> Bool {
   message is :probe_holder(via, probe) and via.job == job(number) and probe.origin.job == via.job
 }
