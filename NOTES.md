@@ -12,6 +12,8 @@ None.
 6. The same script and seed always give the same report.
 7. No part of a script is ever silently ignored, except a comment.
 8. A job that holds no lock never sends a probe.
+9. The probes of an ended wait die out, within a few seconds at the default retry if messages are
+   getting through.
 
 ## Other rules
 - A crash doesn't kill a host's jobs or free their locks, so a host that never returns blocks

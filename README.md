@@ -63,11 +63,15 @@ end in LF or CR LF. A carriage return with more text after it on its line is ref
   from each job behind it. So a loss costs one hop and not a whole lap. The price is traffic: a cycle
   of 300 jobs in the worst order takes about 2 million messages, and over a second to simulate. A
   long chain of waiting jobs is costly too, even with no cycle, for as long as it waits.
+- **Ended waits.** A host that relays a probe asks the host that launched it whether that wait has
+  ended. It asks at each retry until it's answered, and again within ten retries. Once it hears that
+  the wait has ended, it drops its probes for good. Silence drops nothing, so loss costs a live
+  probe none of its progress.
 - **Crashes.** Jobs, locks and the clock are on disk and survive. The host loses its timers, the probes
   that it was relaying and the messages that arrive while it's down. Work in progress starts again.
 
-src/hosts.stet has the rules, with jobs.stet, locks.stet and probes.stet. promises.stet and safety/
-are only for proofs, and fleet.stet holds all the hosts together. The rest is the simulator.
+src/hosts.stet has the rules, with jobs.stet, locks.stet, probes.stet and news.stet. promises.stet
+and safety/ are only for proofs, and fleet.stet holds all the hosts together. The rest is the simulator.
 
 ## How sure is it?
 

@@ -6,6 +6,7 @@ import ./ids { HostId, JobId, Request, ResourceId }
 import ./jobs { Job, Step }
 import ./locks { Lock }
 import ./messages { Envelope, Message }
+import ./news { News }
 import ./probes { Probe, Tick, Wait }
 
 pub type Timer = work_done(JobId) | retry
@@ -40,6 +41,7 @@ pub type Host {
   jobs: Map<JobId, Job> = Map(),  // Those that have started and not ended.
   locks: Map<ResourceId, Lock> = Map(),
   unacknowledged_releases: Set<Request> = Set(),
+  news: News = News(),
   is_retry_set: Bool = false,
 }
   claim every id in @started { id.host == @id }
@@ -181,19 +183,24 @@ pub fn Host.handle(edit self, input: Input) -> List<Action> {
       actions.push(:report(id, :started))
       @run(id, edit actions)
     }
-    :receive(envelope) => @receive(envelope.message, edit actions)
+    :receive(envelope) => @receive(envelope.from, envelope.message, edit actions)
     :timer(:work_done(id)) => {
       @jobs[id].finish_work()
       @run(id, edit actions)
     }
-    :timer(:retry) => @retry(edit actions)
+    :timer(:retry) => {
+      @news.count_retry()
+      @forget_ended_probes()
+      @ask_about_waits(edit actions)
+      @retry(edit actions)
+    }
     :restart => @restart(edit actions)
   }
 
   actions
 }
 
-fn Host.receive(edit self, message: Message, edit actions: List<Action>) {
+fn Host.receive(edit self, from: HostId, message: Message, edit actions: List<Action>) {
   proved require message.destination() == @id
 
   match message {
@@ -214,11 +221,20 @@ fn Host.receive(edit self, message: Message, edit actions: List<Action>) {
       actions.push(@send(:probe_holder(holder, probe)))
     }
     :probe_holder(via, probe) => @receive_probe(via, probe, edit actions)
+    :question(wait) => actions.push(@send(:answer(from, wait, @is_over(wait))))
+    :answer(_, wait, has_ended) => @news.hear(wait, has_ended)
   }
+}
+
+fn Host.is_over(self, wait: Request) -> Bool {
+  job = @jobs.get(wait.job) else return @started.has(wait.job)
+  job.has_moved_past(wait)
 }
 
 fn Host.receive_probe(edit self, via: Request, probe: Probe, edit actions: List<Action>) {
   id = via.job
+  if probe.origin.job != id and @news.ended.has(probe.origin) { return }
+
   edit job = @jobs.get(id) else {
     if probe.origin.job == id { actions.push(:report(id, :ignored_stale_probe)) }
     return
@@ -364,6 +380,24 @@ fn Host.owed_messages(self) -> List<Message> {
   }
 
   messages
+}
+
+fn Host.forget_ended_probes(edit self) {
+  for _, edit job in @jobs { job.forget_probes_from(@news.ended) }
+}
+
+// Asks about each wait whose probe it relays, unless it has a recent answer. One question does for
+// all of its jobs.
+fn Host.ask_about_waits(self, edit actions: List<Action>) {
+  var waits = Set<Request>()
+  for _, job in @jobs {
+    wait = job.wait else continue
+    for _, probe in wait.relayed {
+      if not @news.ongoing.has(probe.origin) { waits.add(probe.origin) }
+    }
+  }
+
+  for wait in waits { actions.push(@send(:question(wait))) }
 }
 
 fn Host.set_retry(edit self, edit actions: List<Action>) {

@@ -70,7 +70,7 @@ pub fn Job.finish_work(edit self) {
   @step += 1
 }
 
-fn Job.has_moved_past(self, request: Request) -> Bool {
+pub fn Job.has_moved_past(self, request: Request) -> Bool {
   request.job == @id and request.step < @step
 }
 
@@ -126,4 +126,10 @@ pub fn Job.forget_relayed_probes(edit self) {
   claim @has_only_forgotten_probes(old self)
 
   if edit @wait is some(wait) { wait.forget_relayed() }
+}
+
+pub fn Job.forget_probes_from(edit self, ended: Set<Request>) {
+  claim @has_only_forgotten_probes(old self)
+
+  if edit @wait is some(wait) { wait.forget_probes_from(ended) }
 }

@@ -10,6 +10,8 @@ pub type Message =
   | released(Request)
   | probe_lock(ResourceId, Probe)
   | probe_holder(Request, Probe)
+  | question(Request)  // Has this wait ended?
+  | answer(to: HostId, Request, has_ended: Bool)
 
 // Every message carries its sender's clock, since a wait may be caused by a grant or a release.
 pub data Envelope { from: HostId, sent: Tick, message: Message }
@@ -19,5 +21,7 @@ pub fn Message.destination(self) -> HostId {
     :acquire(request) | :release(request) => request.resource.host
     :grant(request) | :released(request) | :probe_holder(request, _) => request.job.host
     :probe_lock(resource, _) => resource.host
+    :question(request) => request.job.host
+    :answer(to, _, _) => to
   }
 }

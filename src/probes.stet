@@ -36,8 +36,9 @@ fn is_younger(job: JobId, other: JobId) -> Bool { job.number > other.number }
 pub type Wait {
   pub readonly request: Request,
   pub readonly began: Tick,
-  pub readonly launched: Tick,         // When this wait's latest probe was launched.
-  relayed: Map<JobId, Probe> = Map(),  // The latest probe passed on for each other job.
+  pub readonly launched: Tick,  // When this wait's latest probe was launched.
+  // The latest probe passed on for each other job.
+  pub readonly relayed: Map<JobId, Probe> = Map(),
 }
   // A retry never carries an older job's probe past this wait, or hides that the wait is newer.
   claim every _, probe in @relayed {
@@ -85,6 +86,10 @@ pub fn Wait.probes(self) -> List<Probe> {
 }
 
 pub fn Wait.forget_relayed(edit self) { @relayed.clear() }
+
+pub fn Wait.forget_probes_from(edit self, ended: Set<Request>) {
+  @relayed.retain((_, probe) => not ended.has(probe.origin))
+}
 
 // Returns another job's probe as it leaves this wait, or none if it stops here.
 fn Wait.pass_on(self, probe: Probe) -> Probe? {
