@@ -66,9 +66,11 @@ end in LF or CR LF. A carriage return with more text after it on its line is ref
 - **Ended waits.** A host that relays a probe asks the host that launched it whether that wait has
   ended. It asks at each retry until it's answered, and again within ten retries. Once it hears that
   the wait has ended, it drops its probes for good. Silence drops nothing, so loss costs a live
-  probe none of its progress.
-- **Crashes.** Jobs, locks and the clock are on disk and survive. The host loses its timers, the probes
-  that it was relaying and the messages that arrive while it's down. Work in progress starts again.
+  probe none of its progress. When an aborted job's request is taken out of its queue, a recall also
+  follows its probes along the chain, once, in case its host can no longer be asked.
+- **Crashes.** Jobs, locks, the clock and what the host has heard of waits are on disk and survive.
+  The host loses its timers, the probes that it was relaying and the messages that arrive while it's
+  down. Work in progress starts again.
 
 src/hosts.stet has the rules, with jobs.stet, locks.stet, probes.stet and news.stet. promises.stet
 and safety/ are only for proofs, and fleet.stet holds all the hosts together. The rest is the simulator.

@@ -212,6 +212,11 @@ fn Host.receive(edit self, from: HostId, message: Message, edit actions: List<Ac
       @run(request.job, edit actions)
     }
     :release(request) => {
+      // Only an aborted job releases a request that's still in the queue behind the holder.
+      if @locks.get(request.resource)?.queue.find(request) is some(at) and at > 0 {
+        @recall_from_holder(request.resource, request, edit actions)
+      }
+
       next = @locks.get_or_insert(request.resource, Lock()).release(request)
       if next is some(holder) { actions.push(@send(:grant(holder))) }
       actions.push(@send(:released(request)))
@@ -221,8 +226,26 @@ fn Host.receive(edit self, from: HostId, message: Message, edit actions: List<Ac
       actions.push(@send(:probe_holder(holder, probe)))
     }
     :probe_holder(via, probe) => @receive_probe(via, probe, edit actions)
+    :recall_lock(resource, wait) => @recall_from_holder(resource, wait, edit actions)
+    :recall_holder(id, wait) => @receive_recall(id, wait, edit actions)
     :question(wait) => actions.push(@send(:answer(from, wait, @is_over(wait))))
     :answer(_, wait, has_ended) => @news.hear(wait, has_ended)
+  }
+}
+
+fn Host.recall_from_holder(self, resource: ResourceId, wait: Request, edit actions: List<Action>) {
+  holder = @locks.get(resource)?.holder() else return
+  actions.push(@send(:recall_holder(holder.job, wait)))
+}
+
+// A job passes a recall on only as it drops the probe, so a recall can't multiply or go round.
+fn Host.receive_recall(edit self, id: JobId, ended: Request, edit actions: List<Action>) {
+  @news.hear(ended, true)
+  edit job = @jobs.get(id) else return
+  if job.wait is some(wait) and wait.relays_for(ended) {
+    resource = wait.request.resource
+    job.forget_probes_from(Set.of([ended]))
+    actions.push(@send(:recall_lock(resource, ended)))
   }
 }
 

@@ -1,5 +1,5 @@
 // All that hosts say to each other.
-import ./ids { HostId, Request, ResourceId }
+import ./ids { HostId, JobId, Request, ResourceId }
 import ./probes { Probe, Tick }
 
 // Only a resource's host knows who holds it, so a probe takes two messages to reach the next job.
@@ -10,6 +10,9 @@ pub type Message =
   | released(Request)
   | probe_lock(ResourceId, Probe)
   | probe_holder(Request, Probe)
+  // This wait has ended. A recall follows the path of its probes.
+  | recall_lock(ResourceId, Request)
+  | recall_holder(JobId, Request)
   | question(Request)  // Has this wait ended?
   | answer(to: HostId, Request, has_ended: Bool)
 
@@ -20,7 +23,8 @@ pub fn Message.destination(self) -> HostId {
   match self {
     :acquire(request) | :release(request) => request.resource.host
     :grant(request) | :released(request) | :probe_holder(request, _) => request.job.host
-    :probe_lock(resource, _) => resource.host
+    :probe_lock(resource, _) | :recall_lock(resource, _) => resource.host
+    :recall_holder(job, _) => job.host
     :question(request) => request.job.host
     :answer(to, _, _) => to
   }

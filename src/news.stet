@@ -1,8 +1,10 @@
 // What a host has heard about the waits whose probes it relays.
 //
 // A probe can't just expire, since under heavy loss a live one takes minutes to go round a long
-// cycle. Nor is word of a wait's end passed along the chain, which may have come apart by then. So
-// a host asks the host where the probe was launched, and keeps it until it hears that it's stale.
+// cycle. So a host keeps a probe until it hears that its wait has ended. An abort sends a recall
+// after the victim's probes, which works even if the victim's host then crashes. But a recall may
+// be lost or miss a probe that was delayed, so hosts also ask the host where each probe was
+// launched.
 import ./ids { Request }
 
 // For how many retries, at most, a host trusts the answer that a wait is still going on.

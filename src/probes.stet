@@ -85,6 +85,8 @@ pub fn Wait.probes(self) -> List<Probe> {
   [@own_probe()] + @relayed.values()
 }
 
+pub fn Wait.relays_for(self, origin: Request) -> Bool { @relayed.get(origin.job)?.origin == origin }
+
 pub fn Wait.forget_relayed(edit self) { @relayed.clear() }
 
 pub fn Wait.forget_probes_from(edit self, ended: Set<Request>) {

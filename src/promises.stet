@@ -53,7 +53,7 @@ pub spec fn Host.owes(self, message: Message) -> Bool {
     :probe_lock(resource, probe) => any id: JobId {
       @carries_to(id, resource, probe) and @holds_a_lock(id)
     }
-    :grant(_) | :released(_) | :probe_holder(_, _) | :question(_) | :answer(_, _, _) => false
+    else => false
   }
 }
 
@@ -65,7 +65,7 @@ pub spec fn Host.may_send(self, message: Message, input: Input) -> Bool {
     :probe_holder(via, probe) => {
       @has_granted(via) and input.brings(:probe_lock(via.resource, probe))
     }
-    :question(_) => true
+    :recall_lock(_, _) | :recall_holder(_, _) | :question(_) => true
     :answer(_, wait, has_ended) => has_ended == @has_ended(wait)
     :acquire(_) | :release(_) | :probe_lock(_, _) => @owes(message)
   }

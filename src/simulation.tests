@@ -190,6 +190,35 @@ test "a cycle outlasts a partition, and is broken once it heals" {
   expect outcome.fates[1] is :aborted(at, _) and 61s <= at < 62s
 }
 
+test "a victim's probes die out even if its host can't be asked about them" {
+  faults = each(
+    "crash d at 110ms",
+    "link b to d: loss 100%\nlink c to d: loss 100%",
+    "network at 105ms for 2s: loss 100%\ncrash d at 110ms for 3s",
+  )
+
+  // Job 0 begins a new wait 5s after the abort, and passes on any probe that's still being sent.
+  happenings = happenings_in("""
+    host a: w, x
+    host b: y
+    host c: z
+    host d: v
+    job j0 on a: lock x, work 10ms, lock v, work 5s, lock w
+    job j1 on b: lock y, work 10ms, lock x
+    job j2 on c: lock z, work 10ms, lock y
+    job j3 on d: lock v, work 20ms, lock z
+    job keeper on a at 1s: lock w, work 1m
+    {faults}
+    """)
+  victim = JobId { number: 3, host: 3 }
+  expect happenings.has((104ms, :job(victim, :aborted)))
+  late_origins = happenings.filter_map(((at, happening)) => {
+    if at > 5s and happening is :job(_, :relayed_probe(origin)) { origin.number } else { none }
+  })
+
+  expect late_origins.sorted() == [1, 2]
+}
+
 // Jobs that lock a few resources in any order, with crashes and partitions that all come to an end.
 fn random_script(edit rng: Rng) -> Text {
   var text = "host h0: r0, r3\nhost h1: r1, r4\nhost h2: r2\nretry {rng.between(20, 300)}ms\n"
