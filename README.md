@@ -61,7 +61,7 @@ end in LF or CR LF. A carriage return with more text after it on its line is ref
   it's flagged, the job sends a fresh one. src/probes.stet has the argument.
 - **Retries.** At each retry a waiting job resends its request, its own probe, and the latest probe
   from each job behind it. So a loss costs one hop and not a whole lap. The price is traffic: a cycle
-  of 300 jobs in the worst order takes about 2 million messages, and over a second to simulate. A
+  of 300 jobs in the worst order takes about 2.5 million messages, and two seconds to simulate. A
   long chain of waiting jobs is costly too, even with no cycle, for as long as it waits.
 - **Ended waits.** A host that relays a probe asks the host that launched it whether that wait has
   ended. It asks at each retry until it's answered, and again within ten retries. Once it hears that
@@ -74,6 +74,17 @@ end in LF or CR LF. A carriage return with more text after it on its line is ref
 
 src/hosts.stet has the rules, with jobs.stet, locks.stet, probes.stet and news.stet. promises.stet
 and safety/ are only for proofs, and fleet.stet holds all the hosts together. The rest is the simulator.
+
+## What it costs
+
+Take five hosts and 200 accounts, with `network: loss 10%, repeat 5%, delay 1ms..20ms`. Start 2,000
+jobs, 20ms apart, that each lock three random accounts and work 20ms after each. That takes 29,000
+messages. With `crash h1 at 10s for 5s` it takes about 19 million, and 7 real seconds. Jobs pile up
+during the outage, and then form long chains in which all hold locks. About 860 are aborted, and the
+last ends after 7 simulated minutes.
+
+At 80% loss, a probe takes about four simulated minutes to go round a cycle of 100 jobs, if each job
+and the resource that it holds are on different hosts. test/costs.sh has these runs.
 
 ## How sure is it?
 
