@@ -119,13 +119,19 @@ pub fn Host.handle(edit self, input: Input) -> List<Action> {
     if (old self).answers_for(request) { @answers_for(request) or input.brings(:released(request)) }
   }
 
-  // A retry sends all that's owed. So does a restart, apart from probes.
+  // A retry sends all that's owed, apart from the probes of waits that it has heard have ended. So
+  // does a restart, apart from any probes.
   claim every message: Message {
-    if (old self).owes(message) {
+    if (old self).owes(message) and not (old self).knows_is_stale(message) {
       if input is :timer(:retry) or (input is :restart and message is not :probe_lock(_, _)) {
         @sends(message, result)
       }
     }
+  }
+
+  // It takes a wait for ended just if a message has said so, and never forgets.
+  claim every wait: Request {
+    @news.ended.has(wait) == ((old @news).ended.has(wait) or input.tells_end_of(wait))
   }
 
   // The timer runs for as long as anything is owed, and is set again once it fires or is canceled.
@@ -406,6 +412,15 @@ fn Host.owed_messages(self) -> List<Message> {
 }
 
 fn Host.forget_ended_probes(edit self) {
+  claim identical(self, Host { ..old self, jobs: @jobs })
+  claim every id: JobId {
+    if (old @jobs).get(id) is some(was) {
+      @jobs.get(id) is some(job) and job.has_forgotten_just(was, @news.ended)
+    } else {
+      not @jobs.has(id)
+    }
+  }
+
   for _, edit job in @jobs { job.forget_probes_from(@news.ended) }
 }
 

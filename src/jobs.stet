@@ -122,6 +122,17 @@ pub spec fn Job.has_only_forgotten_probes(self, before: Job) -> Bool {
     }
 }
 
+// Whether it has forgotten the probes that it relayed for these waits, and no others.
+pub spec fn Job.has_forgotten_just(self, before: Job, ended: Set<Request>) -> Bool {
+  @has_only_forgotten_probes(before)
+    and if before.wait is some(was) and @wait is some(wait) {
+      every probe: Probe {
+        wait.carries(probe)
+          == (was.carries(probe) and (probe.origin == was.request or not ended.has(probe.origin)))
+      }
+    }
+}
+
 pub fn Job.forget_relayed_probes(edit self) {
   claim @has_only_forgotten_probes(old self)
 
@@ -129,7 +140,7 @@ pub fn Job.forget_relayed_probes(edit self) {
 }
 
 pub fn Job.forget_probes_from(edit self, ended: Set<Request>) {
-  claim @has_only_forgotten_probes(old self)
+  claim @has_forgotten_just(old self, ended)
 
   if edit @wait is some(wait) { wait.forget_probes_from(ended) }
 }

@@ -65,7 +65,12 @@ pub spec fn Host.may_send(self, message: Message, input: Input) -> Bool {
     :probe_holder(via, probe) => {
       @has_granted(via) and input.brings(:probe_lock(via.resource, probe))
     }
-    :recall_lock(_, _) | :recall_holder(_, _) | :question(_) => true
+    :recall_lock(_, wait) => input.tells_end_of(wait)
+    :recall_holder(_, wait) => {
+      input.brings(:release(wait))
+        or any resource: ResourceId { input.brings(:recall_lock(resource, wait)) }
+    }
+    :question(_) => true
     :answer(_, wait, has_ended) => has_ended == @has_ended(wait)
     :acquire(_) | :release(_) | :probe_lock(_, _) => @owes(message)
   }
@@ -73,6 +78,17 @@ pub spec fn Host.may_send(self, message: Message, input: Input) -> Bool {
 
 pub spec fn Input.brings(self, message: Message) -> Bool {
   self is :receive(envelope) and envelope.message == message
+}
+
+pub spec fn Input.tells_end_of(self, wait: Request) -> Bool {
+  self is :receive(envelope)
+    and envelope.message is :answer(_, ended, true) | :recall_holder(_, ended)
+    and ended == wait
+}
+
+// Whether the message is a probe, from a wait that the host has heard has ended.
+spec fn Host.knows_is_stale(self, message: Message) -> Bool {
+  message is :probe_lock(_, probe) and @news.ended.has(probe.origin)
 }
 
 // Whether the input is the job's own probe, from the wait that it's in, come home unflagged by way
