@@ -79,9 +79,9 @@ and safety/ are only for proofs, and fleet.stet holds all the hosts together. Th
 
 Take five hosts and 200 accounts, with `network: loss 10%, repeat 5%, delay 1ms..20ms`. Start 2,000
 jobs, 20ms apart, that each lock three random accounts and work 20ms after each. That takes 29,000
-messages. With `crash h1 at 10s for 5s` it takes about 19 million, and 7 real seconds. Jobs pile up
-during the outage, and then form long chains in which all hold locks. About 860 are aborted, and the
-last ends after 7 simulated minutes.
+messages. With `crash h1 at 10s for 5s` it takes about 19 million, and 5 to 8 real seconds. Jobs pile
+up during the outage, and then form long chains in which all hold locks. About 860 are aborted, and
+the last job ends after 7 simulated minutes.
 
 At 80% loss, a probe takes about four simulated minutes to go round a cycle of 100 jobs, if each job
 and the resource that it holds are on different hosts. test/costs.sh has these runs.
@@ -110,8 +110,14 @@ of its launch (safety/overlap.stet), and that such a cycle can't have come apart
   holds. It never clears the flag, and sets it if its wait began after the launch. A lock sends each
   probe on to its holder unchanged.
 - Whatever a job gives up is remembered until its release is acknowledged, even across a crash. Each
-  retry sends all such releases, and every wait's request and probes. While there are any, the host
-  has asked for its retry timer.
+  retry sends all such releases and every wait's request. While there are any, the host has asked
+  for its retry timer.
+- A job that holds no lock sends no probe. For any other waiting job, each retry sends all of its
+  probes, apart from those of waits that the host has heard have ended.
+- It takes a wait for ended just if an answer or a recall has said so. It answers every question
+  truly, and sends a recall only when that wait's release or word of its end arrives.
+- At each retry it drops the probes that it relays for such waits, and asks about the others unless
+  it has an answer on record.
 - A lock's queue is in order of arrival, and only its holder's release takes the lock from the holder.
   A release always takes its request out of the queue, and a request that the lock has already heard
   of or released is never queued again.
@@ -121,10 +127,10 @@ compiler checks that the script reader, the simulator and the report use no real
 numbers or other input, so that a seed repeats its run.
 
 **Where the proofs stop.** They don't say that a cycle is ever found, that a job ever gets its lock,
-or that the program never panics. They take a crash to be what `Host.restart` makes of it, so jobs,
-locks and the clock survive. A cycle only counts if one job on it is younger than all the others, so
-they rely on the simulator to give each job a different age. They end at the actions that hosts
-return, and don't cover what the simulator prints about them.
+that a probe ever dies out, or that the program never panics. They take a crash to be what
+`Host.restart` makes of it, so jobs, locks and the clock survive. A cycle only counts if one job on it
+is younger than all the others, so they rely on the simulator to give each job a different age. They
+end at the actions that hosts return, and don't cover what the simulator prints about them.
 
 **Checked on every run:** a host panics if it's given another host's message or job, or a job that
 it has already started, which the proofs rely on. And an observer, which shares no rule with the
@@ -134,6 +140,8 @@ cycles in the report.
 **Only tested:**
 - That every cycle is broken in the end, and every job ends: on 10,000 random workloads against a
   hostile network, and 2,000 random scripts in the simulator.
+- That an ended wait's probes die out within 30 retries once the network behaves, on 2,000 random
+  workloads, and that a live wait's probes keep their progress under heavy loss.
 - That a job takes the steps that its script gives, in order.
 - That of two jobs that start together, the one on the later line is younger.
 - The rest of the script reader, the simulator's faults and timers, the observer and the report, with

@@ -134,6 +134,21 @@ pub fn Host.handle(edit self, input: Input) -> List<Action> {
     @news.ended.has(wait) == ((old @news).ended.has(wait) or input.tells_end_of(wait))
   }
 
+  // A retry drops each probe that it relays for such a wait, and asks about any other unless it has
+  // a recent answer. Every question is answered.
+  claim if input is :timer(:retry) {
+    every origin: Request {
+      if @relays_for(origin) {
+        not @news.ended.has(origin)
+          and (@news.ongoing.has(origin) or @sends(:question(origin), result))
+      }
+    }
+  }
+
+  claim if input is :receive(envelope) and envelope.message is :question(wait) {
+    @sends(:answer(envelope.from, wait, @has_ended(wait)), result)
+  }
+
   // The timer runs for as long as anything is owed, and is set again once it fires or is canceled.
   claim if (old self).will_retry() or input is :timer(:retry) | :restart { @will_retry() }
   claim if @is_retry_set and (not old @is_retry_set or input is :timer(:retry) | :restart) {
@@ -358,6 +373,7 @@ fn Host.release(edit self, request: Request, edit actions: List<Action>) {
 // This is also what first sends a wait's probe, so most short waits never send one.
 fn Host.retry(edit self, edit actions: List<Action>) {
   claim @adds_only_routine(old actions, actions)
+  claim every action in old actions { actions.has(action) }
   claim identical(self, Host { ..old self, is_retry_set: @is_retry_set })
   claim every message: Message {
     if @owes(message) { @sends(message, actions) }
@@ -427,15 +443,35 @@ fn Host.forget_ended_probes(edit self) {
 // Asks about each wait whose probe it relays, unless it has a recent answer. One question does for
 // all of its jobs.
 fn Host.ask_about_waits(self, edit actions: List<Action>) {
-  var waits = Set<Request>()
-  for _, job in @jobs {
-    wait = job.wait else continue
-    for _, probe in wait.relayed {
-      if not @news.ongoing.has(probe.origin) { waits.add(probe.origin) }
+  claim every origin: Request {
+    if @relays_for(origin) {
+      @news.ongoing.has(origin) or @sends(:question(origin), actions)
     }
   }
 
-  for wait in waits { actions.push(@send(:question(wait))) }
+  for wait in @relayed_waits() {
+    if not @news.ongoing.has(wait) { actions.push(@send(:question(wait))) }
+  }
+}
+
+fn Host.relayed_waits(self) -> Set<Request> {
+  claim every origin: Request {
+    if @relays_for(origin) { result.has(origin) }
+  }
+
+  var origins = Set<Request>()
+  for _, job in @jobs {
+    invariant every id: JobId {
+      if not _rest.has(id) and @wait_of(id) is some(done) {
+        every _, probe in done.relayed { origins.has(probe.origin) }
+      }
+    }
+
+    wait = job.wait else continue
+    for _, probe in wait.relayed { origins.add(probe.origin) }
+  }
+
+  origins
 }
 
 fn Host.set_retry(edit self, edit actions: List<Action>) {

@@ -26,6 +26,11 @@ spec fn Host.carries_to(self, id: JobId, resource: ResourceId, probe: Probe) -> 
   @wait_of(id) is some(wait) and wait.request.resource == resource and wait.carries(probe)
 }
 
+// Whether any of its jobs repeats another job's probe from this wait.
+spec fn Host.relays_for(self, origin: Request) -> Bool {
+  any id: JobId { @wait_of(id) is some(wait) and wait.relays_for(origin) }
+}
+
 pub spec fn Host.has_no_jobs(self) -> Bool { @jobs.is_empty() }
 
 // The job neither waits for the request nor holds it, and never will.

@@ -50,6 +50,8 @@ proof fn lock_waits_for_release(history: History, request: Request, tick: Tick) 
       and turn.input is :receive(envelope)
       and envelope.message == :release(request) {
     look_at(history, envelope.from, envelope.sent)
+    prove history.at(envelope.sent)[envelope.from].owes(:release(request))
+    prove envelope.from == request.job.host
     stays_given_up(history, request, envelope.sent, tick)
   }
 }
