@@ -9,19 +9,19 @@ simulator that tries them on a network that loses, delays and repeats messages a
 
 prints
 
-    audit was aborted at 756ms, as the youngest job on this cycle:
+    audit was aborted at 953ms, as the youngest job on this cycle:
       audit waits for orders, held by billing
       billing waits for stock, held by restock
       restock waits for ledger, held by audit
 
     JOB      HOST   START  OUTCOME
-    billing  east   0s     finished at 825ms
-    restock  west   10ms   finished at 786ms
-    audit    north  20ms   aborted at 756ms
-    export   west   30ms   finished at 851ms
+    billing  east   0s     finished at 1.033s
+    restock  west   10ms   finished at 989ms
+    audit    north  20ms   aborted at 953ms
+    export   west   30ms   finished at 1.094s
 
     Jobs: 3 finished, 1 aborted, 0 unfinished
-    Messages: 95 sent, 18 lost, 4 repeated
+    Messages: 94 sent, 18 lost, 4 repeated
 
 `--seed N` picks other faults, `--until 1h` lets the run go past 10 simulated minutes, and `-` reads
 the script from standard input. `--trace` shows what each job and probe does:
