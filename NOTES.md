@@ -1,7 +1,10 @@
 # Notes
 
 ## Open questions
-None.
+- Should a probe be dropped after a long silence from the host that launched it? For now it isn't,
+  since a dead host looks just like heavy loss, and cycles would be found later. So if that host
+  can't be reached, and no recall arrives, the probe of an ended wait is repeated until the host
+  answers or the waits that carry it end. It aborts nobody.
 
 ## Rules that must always hold
 1. Every real cycle is broken, once its hosts are up and some of their messages get through.
@@ -22,9 +25,6 @@ None.
 - A job can't give up waiting, for the same reason. A wait ends only when the lock is granted or the
   job is aborted.
 - Retries don't back off, however long a wait lasts.
-- A host repeats a probe until it hears that its wait has ended, since it can't tell a dead host from
-  heavy loss. So if the host that launched the probe can't be reached, and no recall arrives, the
-  probe outlives its wait until that host answers or the waits that carry it end.
 - An aborted job releases its locks and doesn't run again.
 - A job that's due while its host is down starts at the restart, and keeps the age that its `at` gives.
 - Crashes of one host that overlap or touch are one outage.
