@@ -1,10 +1,7 @@
 # Notes
 
 ## Open questions
-- Should a probe be dropped after a long silence from the host that launched it? For now it isn't,
-  since a dead host looks just like heavy loss, and cycles would be found later. So if that host
-  can't be reached, and no recall arrives, the probe of an ended wait is repeated until the host
-  answers or the waits that carry it end. It aborts nobody.
+None.
 
 ## Rules that must always hold
 1. Every real cycle is broken, once its hosts are up and some of their messages get through.
@@ -17,6 +14,12 @@
 8. A job that holds no lock never sends a probe.
 9. The probes of an ended wait die out, within a few seconds at the default retry if messages are
    getting through.
+10. Nothing left over from an earlier run of a job, however late or often it arrives, gives a later
+    run a lock, takes one from it, or gets any job aborted.
+11. With no limit, a job that's run again finishes in the end, once the hosts are up and some
+    messages get through.
+
+All of these hold across a job's runs.
 
 ## Other rules
 - A crash doesn't kill a host's jobs or free their locks, so a host that never returns blocks
@@ -25,7 +28,16 @@
 - A job can't give up waiting, for the same reason. A wait ends only when the lock is granted or the
   job is aborted.
 - Retries don't back off, however long a wait lasts.
-- An aborted job releases its locks and doesn't run again.
+- Silence drops no probe. If the host that launched it can't be reached, and no recall arrives, an
+  ended wait's probe is repeated until that host answers or the waits that carry it end. It aborts
+  nobody.
+- An aborted job releases its locks, and runs again only if a `rerun` line covers it and its limit
+  isn't used up. It keeps its age, and pauses first, holding nothing and waiting for no lock.
+- A pause doesn't wait for the job's releases to arrive, so a later run may queue behind its own
+  earlier one. A crash starts the same pause again in full, and uses up none of the limit.
+- Twice 0ms is 0ms, so after `after 0ms`, `double up to` lengthens no pause.
+- A `limit` is written in digits alone, with no sign or point.
+- Aborts are reported in order of time, and then from the oldest job.
 - A job that's due while its host is down starts at the restart, and keeps the age that its `at` gives.
 - Crashes of one host that overlap or touch are one outage.
 - A script is refused if a job locks what it holds or unlocks what it doesn't, or if a time isn't a
@@ -40,7 +52,8 @@
 - A wait's first probe goes out at its host's next retry, so even a cycle on one host takes that long.
 - The report says that no job holds a resource if its grant or its release hasn't arrived, though
   the resource's host still has it locked.
-- A run stops as soon as every job has ended. Nothing happens at the instant of `--until` or after.
-- The report says that `--until` stopped the run unless all that's left was canceled by a crash, or
-  is due on a host whose outage has begun and never ends. Anything else counts, even if it couldn't
-  help a job, such as a live host's later crash.
+- The simulation stops as soon as every job has ended, which a job in its pause hasn't. Nothing
+  happens at the instant of `--until` or after.
+- The report says that `--until` stopped the simulation unless all that's left was canceled by a
+  crash, or is due on a host whose outage has begun and never ends. Anything else counts, even if it
+  couldn't help a job, such as a live host's later crash.
