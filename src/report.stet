@@ -2,31 +2,21 @@
 import unicode
 import ./hosts { Event }
 import ./observer { Edge }
-import ./simulation { BrokenRule, Fate, Happening, Outcome }
+import ./simulation { Abort, BrokenRule, Fate, Happening, Outcome }
 import ./workloads { Workload }
 
 pub fn describe_outcome(workload: Workload, outcome: Outcome) -> Text uses nothing {
-  var sections = List<Text>()
-  for (at, cycle) in aborts_in_order(outcome) { sections.push(describe_abort(workload, at, cycle)) }
+  aborts = outcome.aborts.sorted_by(abort => (abort.at, abort.victim.number))
+  var sections = aborts.map(abort => describe_abort(workload, abort))
   sections.push(job_table(workload, outcome))
   sections.push(totals(workload, outcome))
   sections.join("\n")
 }
 
-fn aborts_in_order(outcome: Outcome) -> List<(Duration, List<Edge>)> {
-  var aborts = List<(Duration, List<Edge>)>()
-  for fate in outcome.fates {
-    if fate is :aborted(at, cycle) { aborts.push((at, cycle)) }
-  }
-
-  aborts.sort_by(((at, _)) => at)
-  aborts
-}
-
-fn describe_abort(workload: Workload, at: Duration, cycle: [Edge]) -> Text {
-  victim = workload.job_name(cycle[0].waiter)
-  var text = "{victim} was aborted at {at}, as the youngest job on this cycle:\n"
-  for edge in cycle {
+fn describe_abort(workload: Workload, abort: Abort) -> Text {
+  victim = workload.job_name(abort.victim)
+  var text = "{victim} was aborted at {abort.at}, as the youngest job on this cycle:\n"
+  for edge in abort.cycle {
     text += "  {workload.job_name(edge.waiter)} {describe_wait(workload, edge)}\n"
   }
 
@@ -55,13 +45,13 @@ fn describe_fate(workload: Workload, fate: Fate) -> Text {
     :working => "still has work to do"
     :waiting(edge) => "still {describe_wait(workload, edge)}"
     :finished(at) => "finished at {at}"
-    :aborted(at, _) => "aborted at {at}"
+    :aborted(at) => "aborted at {at}"
   }
 }
 
 fn totals(workload: Workload, outcome: Outcome) -> Text {
   finished = outcome.fates.count(fate => fate is :finished(_))
-  aborted = outcome.fates.count(fate => fate is :aborted(_, _))
+  aborted = outcome.fates.count(fate => fate is :aborted(_))
   unfinished = outcome.fates.count(fate => not fate.has_ended())
   traffic = outcome.traffic
   var text = "Jobs: {finished} finished, {aborted} aborted, {unfinished} unfinished\n"

@@ -15,16 +15,20 @@ pub type Fate =
   | working
   | waiting(Edge)
   | finished(at: Duration)
-  | aborted(at: Duration, cycle: List<Edge>)
+  | aborted(at: Duration)
+
+// The cycle starts with the victim's own wait.
+pub data Abort { at: Duration, victim: JobId, cycle: List<Edge> }
 
 pub data Outcome {
   fates: List<Fate>,  // By job number.
+  aborts: List<Abort>,
   hosts_down: List<HostId>,
   traffic: Traffic,
   cut_off: Duration?,  // The time limit, if that's what ended the run.
 }
 
-pub fn Fate.has_ended(self) -> Bool { self is :finished(_) | :aborted(_, _) }
+pub fn Fate.has_ended(self) -> Bool { self is :finished(_) | :aborted(_) }
 
 // The observer caught the hosts breaking a rule, which only a bug in them can cause.
 pub data BrokenRule { at: Duration, violation: Violation }
@@ -59,6 +63,7 @@ type Simulation {
   next_serial: Size = 0,
   now: Duration = 0s,
   fates: List<Fate>,
+  aborts: List<Abort> = [],
   ended_count: Size = 0,
   untold: List<Happening> = [],
 }
@@ -192,7 +197,10 @@ fn Simulation.record(edit self, id: JobId, event: Event) {
   @observer.see(id, event) catch violation { fail BrokenRule { at: @now, violation } }
   if event is :started { @fates[id.number] = :working }
   if event is :finished { @end(id, :finished(@now)) }
-  if event is :aborted { @end(id, :aborted(@now, @observer.broken_cycles[id])) }
+  if event is :aborted {
+    @aborts.push(Abort { at: @now, victim: id, cycle: @observer.broken_cycles[id] })
+    @end(id, :aborted(@now))
+  }
 }
 
 fn Simulation.end(edit self, id: JobId, take fate: Fate) {
@@ -214,5 +222,5 @@ fn Simulation.outcome(self, cut_off: Duration?) -> Outcome {
     if machine.is_down() { hosts_down.push(id) }
   }
 
-  Outcome { fates, hosts_down, traffic: @network.traffic, cut_off }
+  Outcome { fates, aborts: @aborts, hosts_down, traffic: @network.traffic, cut_off }
 }

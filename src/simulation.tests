@@ -8,7 +8,7 @@ fn outcome_of(text: Str, seed: u64 = 1) -> Outcome {
 fn aborted_in(outcome: Outcome) -> List<Int> {
   var numbers = List<Int>()
   for number, fate in outcome.fates {
-    if fate is :aborted(_, _) { numbers.push(number) }
+    if fate is :aborted(_) { numbers.push(number) }
   }
 
   numbers
@@ -187,7 +187,7 @@ test "a long cycle is found though most messages are lost" {
 
 test "a cycle outlasts a partition, and is broken once it heals" {
   outcome = outcome_of(ring(2, "link h0 to h1 at 1s for 1m: loss 100%"))
-  expect outcome.fates[1] is :aborted(at, _) and 61s <= at < 62s
+  expect outcome.fates[1] is :aborted(at) and 61s <= at < 62s
 }
 
 test "a victim's probes die out even if its host can't be asked about them" {
@@ -256,8 +256,9 @@ fn run_random_script(edit rng: Rng) -> Size {
   expect outcome == outcome_of(text, seed)
 
   // Each abort is explained by a closed cycle of the victim and older jobs.
-  for number, fate in outcome.fates {
-    :aborted(_, cycle) = fate else continue
+  expect outcome.aborts.map(abort => Int(abort.victim.number)).sorted() == aborted_in(outcome)
+  for abort in outcome.aborts {
+    (number, cycle) = (abort.victim.number, abort.cycle)
     expect cycle[0].waiter.number == number and cycle[1..].all(edge => edge.waiter.number < number)
     for at, edge in cycle { expect edge.holder == cycle[(at + 1) % cycle.size].waiter }
   }
