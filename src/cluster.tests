@@ -3,6 +3,7 @@ import ./hosts { Event, Host, Input, Timer }
 import ./ids { HostId, JobId, Request, ResourceId }
 import ./jobs { Step }
 import ./messages { Envelope, Message }
+import ./reruns { Rerun }
 
 pub const host_count = 3
 
@@ -13,6 +14,7 @@ pub fn resource(number: Size) -> ResourceId { ResourceId { number, host: number 
 pub fn lock(number: Size) -> Step { :lock(resource(number)) }
 pub fn unlock(number: Size) -> Step { :unlock(resource(number)) }
 pub const work = Step.work(1s)
+pub const always_rerun = Rerun { pause: 1s }
 
 pub data Cluster {
   hosts: List<Host>,
@@ -35,8 +37,8 @@ fn Cluster.give(edit self, host: HostId, input: Input) {
   }
 }
 
-pub fn Cluster.start(edit self, number: Size, steps: List<Step>) {
-  @give(job(number).host, :start(job(number), steps))
+pub fn Cluster.start(edit self, number: Size, steps: List<Step>, rerun: Rerun? = none) {
+  @give(job(number).host, :start(job(number), steps, rerun))
 }
 
 pub fn Cluster.deliver(edit self, envelope: Envelope) {
@@ -63,6 +65,10 @@ pub fn Cluster.fire(edit self, at: Size) {
 
 pub fn Cluster.finish_work(edit self, number: Size) {
   @fire(@timers.find((job(number).host, :work_done(job(number)))) else panic("it isn't working"))
+}
+
+pub fn Cluster.finish_pause(edit self, number: Size) {
+  @fire(@timers.find((job(number).host, :pause_done(job(number)))) else panic("it isn't pausing"))
 }
 
 // Fires the retry timer of each host that has set one.

@@ -8,11 +8,12 @@ import ./locks { Lock }
 import ./messages { Envelope, Message }
 import ./news { News }
 import ./probes { Probe, Tick, Wait }
+import ./reruns { Rerun }
 
-pub type Timer = work_done(JobId) | retry
+pub type Timer = work_done(JobId) | pause_done(JobId) | retry
 
 pub type Input =
-  | start(JobId, List<Step>)
+  | start(JobId, List<Step>, Rerun?)
   | receive(Envelope)
   | timer(Timer)
   | restart  // The host is back after a crash, which canceled its timers.
@@ -22,6 +23,7 @@ pub type Action = send(Envelope) | set_timer(Duration, Timer) | report(JobId, Ev
 // What a host tells the operator about one of its jobs.
 pub type Event =
   | started
+  | started_again(run: Size)
   | waiting(ResourceId)
   | locked(ResourceId)
   | unlocked(ResourceId)
@@ -69,7 +71,7 @@ spec fn are_stamped(actions: [Action], now: Tick) -> Bool {
 }
 
 pub fn Host.handle(edit self, input: Input) -> List<Action> {
-  require input is not :start(id, _) or (id.host == @id and not @started.has(id))
+  require input is not :start(id, _, _) or (id.host == @id and not @started.has(id))
   require input is not :receive(envelope) or envelope.message.destination() == @id
 
   // Confirming a cycle relies on the clocks: an effect always has a later tick than its cause.
@@ -97,7 +99,9 @@ pub fn Host.handle(edit self, input: Input) -> List<Action> {
   }
 
   claim every id: JobId {
-    if result.has(:report(id, :aborted)) { @started.has(id) and not @jobs.has(id) }
+    if result.has(:report(id, :aborted)) {
+      @started.has(id) and (not @jobs.has(id) or @jobs[id].pause is not none)
+    }
   }
 
   // An ended wait never comes back, and its probes abort nobody, whatever the job does next.
@@ -198,15 +202,20 @@ pub fn Host.handle(edit self, input: Input) -> List<Action> {
 
   var actions = List<Action>()
   match input {
-    :start(id, steps) => {
+    :start(id, steps, rerun) => {
       @started.add(id)
-      @jobs[id] = Job(id, steps)
+      @jobs[id] = Job(id, steps, rerun)
       actions.push(:report(id, :started))
       @run(id, edit actions)
     }
     :receive(envelope) => @receive(envelope.from, envelope.message, edit actions)
     :timer(:work_done(id)) => {
       @jobs[id].finish_work()
+      @run(id, edit actions)
+    }
+    :timer(:pause_done(id)) => {
+      @jobs[id].finish_pause()
+      actions.push(:report(id, :started_again(@jobs[id].run)))
       @run(id, edit actions)
     }
     :timer(:retry) => {
@@ -297,9 +306,16 @@ fn Host.receive_probe(edit self, via: Request, probe: Probe, edit actions: List<
     }
     :confirmed => {
       actions.push(:report(id, :aborted))
-      @end(id, edit actions)
+      @abort(id, edit actions)
     }
   }
+}
+
+fn Host.abort(edit self, id: JobId, edit actions: List<Action>) {
+  next_run = @jobs[id].next_run()
+  @end(id, edit actions)
+  @jobs[id] = next_run else return
+  @run(id, edit actions)
 }
 
 fn Host.forward(self, id: JobId, probe: Probe) -> Action {
@@ -307,7 +323,7 @@ fn Host.forward(self, id: JobId, probe: Probe) -> Action {
   @send(:probe_lock(wait.request.resource, probe))
 }
 
-// Runs the job until it has to wait, has work to do or ends.
+// Runs the job until it has to wait, has work to do, pauses or ends.
 fn Host.run(edit self, id: JobId, edit actions: List<Action>) {
   claim @has_run_on(old self)
   claim @has_dropped_nothing(old self, old actions, actions)
@@ -328,6 +344,7 @@ fn Host.run(edit self, id: JobId, edit actions: List<Action>) {
         @release(request, edit actions)
       }
       :work(duration) => return actions.push(:set_timer(duration, :work_done(id)))
+      :pause(duration) => return actions.push(:set_timer(duration, :pause_done(id)))
       :finish => {
         actions.push(:report(id, :finished))
         return @end(id, edit actions)
@@ -480,7 +497,7 @@ fn Host.set_retry(edit self, edit actions: List<Action>) {
   actions.push(:set_timer(@retry_period, :retry))
 }
 
-// Probes that were passing through are lost, and a job that was working begins that step again.
+// Probes that were passing through are lost, and a job's work or pause begins again in full.
 fn Host.restart(edit self, edit actions: List<Action>) {
   claim @adds_only_routine(old actions, actions)
   claim @id == old @id and @clock == old @clock

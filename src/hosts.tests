@@ -1,4 +1,4 @@
-import ./cluster { Cluster, job, lock, resource, unlock, work }
+import ./cluster { Cluster, always_rerun, job, lock, resource, unlock, work }
 
 test "a job runs its script, and its host then falls quiet" {
   var cluster = Cluster()
@@ -219,4 +219,86 @@ test "a probe that comes home through waits that never overlapped aborts nobody"
   expect cluster.latest(2) == :suspected_cycle
   cluster.let_probes_run()
   expect cluster.aborted() == [1] and cluster.latest(2) == :locked(resource(3))
+}
+
+// Jobs 0 and 1 deadlock, and job 1 is aborted. Returns all the messages that were delivered, and
+// leaves in flight those that the abort sends.
+fn Cluster.abort_first_run(edit self) -> List<Envelope> {
+  @start(0, [lock(0), work, lock(2), unlock(2), work, lock(2)])
+  @start(1, [lock(2), work, lock(0)], always_rerun)
+  var delivered = List<Envelope>()
+  while @aborted().is_empty() {
+    if @in_flight.is_empty() {
+      @fire(0)
+    } else {
+      delivered.push(@in_flight[0])
+      @deliver(@in_flight.remove(0))
+    }
+  }
+
+  delivered
+}
+
+test "an aborted job gives up its locks, pauses, and starts again from its first step" {
+  var cluster = Cluster()
+  _ = cluster.abort_first_run()
+  cluster.settle()
+  cluster.finish_work(0)
+  cluster.settle()
+  expect cluster.latest(0) == :finished and cluster.latest(1) == :aborted
+
+  cluster.finish_pause(1)
+  cluster.settle()
+  cluster.finish_work(1)
+  cluster.settle()
+  expect cluster.history(1).last_items(7) == [
+    :aborted,
+    :started_again(2),
+    :waiting(resource(2)),
+    :locked(resource(2)),
+    :waiting(resource(0)),
+    :locked(resource(0)),
+    :finished,
+  ]
+}
+
+test "a rerun doesn't inherit a lock whose release was lost" {
+  var cluster = Cluster()
+  _ = cluster.abort_first_run()
+  cluster.in_flight.clear()
+  cluster.finish_pause(1)
+  cluster.settle()
+  expect cluster.latest(1) == :waiting(resource(2))
+
+  // Job 0 was ahead of the rerun in the queue.
+  cluster.let_probes_run()
+  expect cluster.latest(0) == :unlocked(resource(2)) and cluster.latest(1) == :locked(resource(2))
+  expect cluster.aborted() == [1]
+}
+
+test "the first run's messages change nothing when they arrive again, at any point of the second" {
+  var cluster = Cluster()
+  left_over = cluster.abort_first_run() + cluster.in_flight
+  cluster.settle()
+
+  // The job is in its pause, asks for its first lock, holds it, or waits as it did before.
+  stage = each(0..4)
+  if stage >= 1 { cluster.finish_pause(1) }
+  if stage >= 2 { cluster.settle() }
+  if stage >= 3 { cluster.finish_work(1) }
+  cluster.in_flight.clear()
+  before = [cluster.latest(0), cluster.latest(1)]
+  for envelope in left_over + left_over.reversed() {
+    cluster.deliver(envelope)
+    cluster.settle()
+  }
+
+  expect [cluster.latest(0), cluster.latest(1)] == before
+  if stage >= 2 {
+    cluster.start(2, [lock(2)])
+    cluster.let_probes_run()
+    expect cluster.latest(2) == :waiting(resource(2))
+  }
+
+  expect cluster.aborted() == [1]
 }

@@ -8,6 +8,6 @@ pub data JobId { number: Size, host: HostId }
 
 pub data ResourceId { number: Size, host: HostId }
 
-// One job's request for one resource. `step` is where the job's script asks for it, which tells a
-// repeated message from a later request by the same job.
+// One job's request for one resource. `step` is how many steps the job had behind it when it asked,
+// in all of its runs. That tells a repeated message from a later request by the same job.
 pub data Request { job: JobId, resource: ResourceId, step: Size }

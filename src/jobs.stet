@@ -1,17 +1,23 @@
 // One job, as its own host sees it: where it is in its script, what it holds and what it waits for.
 import ./ids { JobId, Request, ResourceId }
 import ./probes { Probe, Tick, Verdict, Wait }
+import ./reruns { Rerun }
 
 pub type Step = lock(ResourceId) | unlock(ResourceId) | work(Duration)
 
 // What the host has to do for a job's step.
-pub type Task = acquire(Request) | release(Request) | work(Duration) | finish
+pub type Task = acquire(Request) | release(Request) | work(Duration) | pause(Duration) | finish
 
 pub type Job {
   pub readonly id: JobId,
   steps: List<Step>,
-  // The step that's under way. It never goes back, so no two waits have the same request.
+  rerun: Rerun?,
+  pub readonly run: Size = 1,  // During a pause, this is the run to come.
+  pub readonly pause: Duration? = none,
+  // The step that's under way. It never goes back, even for a rerun, so no two waits have the same
+  // request, and whatever an earlier run sent is just a late message about an earlier step.
   pub readonly step: Size = 0,
+  first_step: Size = 0,  // What `step` was when this run began.
   pub readonly held: List<Request> = [],
   pub readonly wait: Wait? = none,
 }
@@ -21,16 +27,25 @@ pub type Job {
     every j in 0..i { @held[j] != @held[i] }
   }
 
+  // A job in its pause holds nothing and waits for no lock.
+  claim if @pause is not none { @held.is_empty() and @wait is none }
   claim every method { @id == old @id and @step >= old @step }
 
-pub fn Job.new(id: JobId, take steps: List<Step>) -> Job { Job { id, steps } }
+pub fn Job.new(id: JobId, take steps: List<Step>, rerun: Rerun?) -> Job { Job { id, steps, rerun } }
+
+// Returns the job in the pause that follows an abort, or none if the abort is final.
+pub fn Job.next_run(self) -> Job? {
+  rerun = try @rerun
+  step = @step + 1
+  Job { id: @id, steps: @steps, rerun, run: @run + 1, pause: rerun.pause, step, first_step: step }
+}
 
 pub fn Job.waits_for(self, request: Request) -> Bool {
   @wait is some(wait) and wait.request == request
 }
 
-// Starts the current step. An unlock is over at once, and the others last until `accept_grant` or
-// `finish_work`.
+// Starts the current step, or the pause before it. An unlock is over at once, and the others last
+// until `accept_grant`, `finish_work` or `finish_pause`.
 pub fn Job.begin_step(edit self, now: Tick) -> Task {
   require @wait is none
 
@@ -47,7 +62,8 @@ pub fn Job.begin_step(edit self, now: Tick) -> Task {
     @held.has(request) == ((old @held).has(request) and result != :release(request))
   }
 
-  step = @steps.get(@step) else return :finish
+  if @pause is some(pause) { return :pause(pause) }
+  step = @steps.get(@step - @first_step) else return :finish
   match step {
     :lock(resource) => {
       request = Request { job: @id, resource, step: @step }
@@ -65,9 +81,15 @@ pub fn Job.begin_step(edit self, now: Tick) -> Task {
 }
 
 pub fn Job.finish_work(edit self) {
-  require @wait is none
+  require @wait is none and @pause is none
 
   @step += 1
+}
+
+pub fn Job.finish_pause(edit self) {
+  require @pause is not none
+
+  @pause = none
 }
 
 pub fn Job.has_moved_past(self, request: Request) -> Bool {

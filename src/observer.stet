@@ -19,7 +19,7 @@ pub type Observer {
   holders: Map<ResourceId, JobId> = Map(),
   held: Map<JobId, Set<ResourceId>> = Map(),
   wanted: Map<JobId, ResourceId> = Map(),
-  // The cycle that each aborted job was on, starting with its own wait.
+  // The cycle that each job was on at its latest abort, starting with its own wait.
   pub readonly broken_cycles: Map<JobId, List<Edge>> = Map(),
 }
 
@@ -27,7 +27,7 @@ pub fn Observer.new() -> Observer { Observer {} }
 
 pub fn Observer.see(edit self, job: JobId, event: Event) {
   match event {
-    :started | :relayed_probe(_) | :suspected_cycle | :ignored_stale_probe => {}
+    :started | :started_again(_) | :relayed_probe(_) | :suspected_cycle | :ignored_stale_probe => {}
     :waiting(resource) => @wanted[job] = resource
     :locked(resource) => {
       if @holders.has(resource) { fail Violation { job, rule: :one_holder } }

@@ -77,6 +77,7 @@ pub fn trace_line(workload: Workload, at: Duration, happening: Happening) -> Tex
 fn describe_event(workload: Workload, event: Event) -> Text {
   match event {
     :started => "starts"
+    :started_again(run) => "starts run {run}"
     :waiting(resource) => "asks for {workload.resource_name(resource)}"
     :locked(resource) => "locks {workload.resource_name(resource)}"
     :unlocked(resource) => "unlocks {workload.resource_name(resource)}"

@@ -172,7 +172,7 @@ fn Simulation.carry_out(edit self, occurrence: Occurrence) {
 
 fn Simulation.start(edit self, id: JobId) {
   if @machines[id.host].is_down() { return @machines[id.host].delayed_jobs.push(id) }
-  @give(id.host, :start(id, @workload.jobs[id.number].steps))
+  @give(id.host, :start(id, @workload.jobs[id.number].steps, none))
 }
 
 fn Simulation.give(edit self, host: HostId, input: Input) {

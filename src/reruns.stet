@@ -1,0 +1,3 @@
+// When an aborted job is run again.
+
+pub data Rerun { pause: Duration }
