@@ -64,6 +64,8 @@ pub fn Host.new(id: HostId, retry_period: Duration) -> Host {
   Host { id, retry_period }
 }
 
+pub fn Host.is_pausing(self, id: JobId) -> Bool { @jobs.get(id)?.pause is not none }
+
 spec fn are_stamped(actions: [Action], now: Tick) -> Bool {
   every action in actions {
     if action is :send(envelope) { envelope.sent == now }
@@ -100,7 +102,7 @@ pub fn Host.handle(edit self, input: Input) -> List<Action> {
 
   claim every id: JobId {
     if result.has(:report(id, :aborted)) {
-      @started.has(id) and (not @jobs.has(id) or @jobs[id].pause is not none)
+      @started.has(id) and (not @jobs.has(id) or @is_pausing(id))
     }
   }
 

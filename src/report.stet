@@ -32,21 +32,24 @@ fn describe_wait(workload: Workload, edge: Edge) -> Text {
 fn job_table(workload: Workload, outcome: Outcome) -> Text {
   var rows: List<List<Text>> = [["JOB", "HOST", "START", "OUTCOME"]]
   for number, job in workload.jobs {
-    fate = describe_fate(workload, outcome.fates[number])
+    fate = describe_fate(workload, outcome.fates[number], outcome.reruns[number] + 1)
     rows.push([job.name, workload.hosts[job.host], "{job.start}", fate])
   }
 
   unicode.format_table(rows, [])
 }
 
-fn describe_fate(workload: Workload, fate: Fate) -> Text {
-  match fate {
+fn describe_fate(workload: Workload, fate: Fate, latest_run: Int) -> Text {
+  text = match fate {
     :not_started => "not started"
     :working => "still has work to do"
     :waiting(edge) => "still {describe_wait(workload, edge)}"
+    :pausing => return "waits to start run {latest_run + 1}"
     :finished(at) => "finished at {at}"
     :aborted(at) => "aborted at {at}"
   }
+
+  if latest_run > 1 { "{text}, on run {latest_run}" } else { text }
 }
 
 fn totals(workload: Workload, outcome: Outcome) -> Text {
@@ -55,6 +58,10 @@ fn totals(workload: Workload, outcome: Outcome) -> Text {
   unfinished = outcome.fates.count(fate => not fate.has_ended())
   traffic = outcome.traffic
   var text = "Jobs: {finished} finished, {aborted} aborted, {unfinished} unfinished\n"
+  if workload.has_rerun_line {
+    text += "Reruns: {outcome.reruns.sum()}, at most {outcome.reruns.max() else 0} for one job\n"
+  }
+
   text += "Messages: {traffic.sent} sent, {traffic.lost} lost, {traffic.repeated} repeated\n"
   if not outcome.hosts_down.is_empty() {
     text += "Hosts still down: {outcome.hosts_down.map(id => workload.hosts[id]).join(", ")}\n"

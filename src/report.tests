@@ -48,3 +48,26 @@ test "the trace tells an unlock from a lock" {
   event = Event.unlocked(ResourceId { number: 0, host: 0 })
   expect trace_line(workload, 5ms, :job(workload.job_id(0), event)) == "     5ms  h: j unlocks r\n"
 }
+
+test "reruns are counted if there's a rerun line, even one that covers no job" {
+  expect report_on(each("rerun: after 1s", "host h\njob j on h\nrerun j: after 1s"))
+    .contains(" 0 unfinished\nReruns: 0, at most 0 for one job\nMessages: ")
+}
+
+const rerun_pair = """
+  host a: x, y
+  job old on a: lock x, work 10ms, lock y
+  job young on a: lock y, work 10ms, lock x, work 1h
+  rerun: after 1s
+  """
+
+test "a job that's at work on a later run says which" {
+  expect report_on(rerun_pair).contains("young  a     0s     still has work to do, on run 2\n")
+}
+
+test "a pause on a host that's down for good never ends, and --until isn't blamed" {
+  text = report_on("{rerun_pair}\ncrash a at 500ms")
+  expect text.contains("young  a     0s     waits to start run 2\n")
+  expect text.contains("Jobs: 1 finished, 0 aborted, 1 unfinished\nReruns: 0, at most 0 ")
+  expect text.ends_with("Hosts still down: a\n")
+}

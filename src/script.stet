@@ -4,6 +4,7 @@ import time
 import ./ids { HostId, ResourceId }
 import ./jobs { Step }
 import ./network { Condition, Delay, Fault, Percent, Period }
+import ./reruns { Rerun }
 import ./workloads { Crash, PlannedJob, Workload }
 
 pub data ScriptError { line_number: Size, problem: Text }
@@ -14,7 +15,8 @@ type Parser {
   workload: Workload = Workload {},
   hosts: Map<Text, HostId> = Map(),
   resources: Map<Text, ResourceId> = Map(),
-  jobs: Set<Text> = Set(),
+  jobs: Map<Text, Size> = Map(),  // Each one's place in the workload, until that's sorted.
+  default_rerun: Rerun? = none,
 }
 
 pub fn parse(script: Str) -> Workload uses nothing {
@@ -28,6 +30,10 @@ pub fn parse(script: Str) -> Workload uses nothing {
     parser.read_line(line) catch problem {
       fail ScriptError { line_number: index + 1, problem: problem.text }
     }
+  }
+
+  for edit job in parser.workload.jobs {
+    if job.rerun is none { job.rerun = parser.default_rerun }
   }
 
   // The sort is stable, so of two jobs that start together, the one on the later line is younger.
@@ -71,6 +77,8 @@ fn Parser.read_line(edit self, line: Str) {
       @workload.retry_period = parse_time(period)
       if @workload.retry_period == 0s { fail Problem { text: "retry has to be at least 1ms" } }
     }
+    ["rerun"] => @add_rerun(none, items)
+    ["rerun", job] => @add_rerun(job, items)
     else => fail Problem { text: "expected {expected_form(words.first() else "")}" }
   }
 }
@@ -81,7 +89,8 @@ table expected_form(keyword: Str) -> Str {
   "link"  => "'link HOST to HOST [at TIME] [for TIME]: FAULT, ...'"
   "crash" => "'crash HOST [at TIME] [for TIME]'"
   "retry" => "'retry TIME'"
-  else    => "host, job, network, link, crash or retry"
+  "rerun" => "'rerun [JOB]: ITEM, ...'"
+  else    => "host, job, network, link, crash, retry or rerun"
 }
 
 fn list_items(list: Str) -> List<Str> {
@@ -120,7 +129,7 @@ fn Parser.resource(self, name: Str) -> ResourceId {
 
 fn Parser.add_job(edit self, name: Str, host: Str, start: Duration, items: [Str]) {
   check_new_name("job", name, @jobs.has(name))
-  @jobs.add(name)
+  @jobs[name] = @workload.jobs.size
   @workload.jobs.push(PlannedJob { name, host: @host(host), start, steps: @parse_steps(items) })
 }
 
@@ -144,6 +153,43 @@ fn Parser.parse_steps(self, items: [Str]) -> List<Step> {
   }
 
   steps
+}
+
+fn Parser.add_rerun(edit self, job_name: Str?, items: [Str]) {
+  @workload.has_rerun_line = true
+  if job_name is some(name) {
+    at = @jobs.get(name) else fail Problem { text: "no earlier line declares the job '{name}'" }
+    edit job = @workload.jobs[at]
+    if job.rerun is not none {
+      fail Problem { text: "there's already a rerun line for '{name}'" }
+    }
+
+    job.rerun = parse_rerun(items)
+  } else {
+    if @default_rerun is not none {
+      fail Problem { text: "there's already a rerun line without a name" }
+    }
+
+    @default_rerun = parse_rerun(items)
+  }
+}
+
+fn parse_rerun(items: [Str]) -> Rerun {
+  var after: Duration? = none
+  for item in items {
+    match item.words().list() {
+      ["after", length] => set_once(edit after, parse_time(length), "after")
+      else => fail Problem { text: "expected 'after TIME', not '{item}'" }
+    }
+  }
+
+  pause = after else fail Problem { text: "a rerun line needs a colon and 'after TIME'" }
+  Rerun { pause }
+}
+
+fn set_once<T>(edit setting: T?, take value: T, name: Str) {
+  if setting is not none { fail Problem { text: "the line has '{name}' twice" } }
+  setting = value
 }
 
 fn Parser.link(self, from: Str, to: Str) -> (HostId, HostId) {

@@ -69,6 +69,23 @@ test "the last retry line wins" {
   expect parse("retry 1ms\nretry 9s\nretry 5s").retry_period == 5s
 }
 
+test "a rerun line covers its job, and one without a name covers the others wherever it stands" {
+  var lines: List<Text> = ["host h", "job b on h at 1s", "job a on h", "rerun b: after 0ms"]
+  expect parse(lines.join("\n")).jobs.map(job => job.rerun?.pause) == [none, 0s]
+
+  lines.insert(each(0..=4), "rerun: after 2s")
+  expect parse(lines.join("\n")).jobs.map(job => job.rerun?.pause) == [2s, 0s]
+}
+
+test "a rerun line is refused if it's the second of its kind, or comes before its job" {
+  expect parse("rerun: after 1s\nrerun: after 1s") fails ScriptError {
+    line_number: 2,
+    problem: "there's already a rerun line without a name",
+  }
+
+  expect parse("host h\nrerun j: after 1s\njob j on h") fails ScriptError { line_number: 2, .. }
+}
+
 test "a byte-order mark and tabs are allowed" {
   expect parse("\u{feff}host\ta:\tr") == parse("host a: r")
 }
@@ -81,6 +98,7 @@ const statements: List<Text> = [
   "link west to east at 1s: repeat 5%",
   "crash east at 2s for 1s",
   "retry 50ms",
+  "rerun j: after 1s",
 ]
 
 // The script of all those statements, with `line` in place of one of them.
@@ -185,8 +203,8 @@ fn problem_in(line: Str) -> Text {
 }
 
 test problem_in {
-  "hots c"                                 => "expected host, job, network, link, crash or retry"
-  ": r"                                    => "expected host, job, network, link, crash or retry"
+  "hots c"                                 => "expected host, job, network, link, crash, retry or rerun"
+  ": r"                                    => "expected host, job, network, link, crash, retry or rerun"
   "job k: lock r"                          => "expected 'job NAME on HOST [at TIME]: STEP, ...'"
   "host"                                   => "expected 'host NAME: RESOURCE, ...'"
   "link a b: loss 1%"                      => "expected 'link HOST to HOST [at TIME] [for TIME]: FAULT, ...'"
@@ -217,4 +235,12 @@ test problem_in {
   "network: delay 10ms...5s"               => "expected two dots in the delay '10ms...5s'"
   "link a to a: loss 1%"                   => "a link joins two different hosts"
   "crash a until 1s"                       => "expected '[at TIME] [for TIME]', not 'until 1s'"
+  "rerun j k: after 1s"                    => "expected 'rerun [JOB]: ITEM, ...'"
+  "rerun k: after 1s"                      => "no earlier line declares the job 'k'"
+  "rerun"                                  => "a rerun line needs a colon and 'after TIME'"
+  "rerun j:"                               => "a rerun line needs a colon and 'after TIME'"
+  "rerun: after 1s, after 1s"              => "the line has 'after' twice"
+  "rerun: after"                           => "expected 'after TIME', not 'after'"
+  "rerun: after 1s,"                       => "expected 'after TIME', not ''"
+  "rerun: after -1s"                       => "expected a time in whole milliseconds, such as 20ms or 1.5s, not '-1s'"
 }

@@ -14,6 +14,7 @@ pub type Fate =
   | not_started
   | working
   | waiting(Edge)
+  | pausing
   | finished(at: Duration)
   | aborted(at: Duration)
 
@@ -21,7 +22,8 @@ pub type Fate =
 pub data Abort { at: Duration, victim: JobId, cycle: List<Edge> }
 
 pub data Outcome {
-  fates: List<Fate>,  // By job number.
+  fates: List<Fate>,   // By job number.
+  reruns: List<Size>,  // How many have started, by job number.
   aborts: List<Abort>,
   hosts_down: List<HostId>,
   traffic: Traffic,
@@ -63,6 +65,7 @@ type Simulation {
   next_serial: Size = 0,
   now: Duration = 0s,
   fates: List<Fate>,
+  reruns: List<Size>,
   aborts: List<Abort> = [],
   ended_count: Size = 0,
   untold: List<Happening> = [],
@@ -109,6 +112,7 @@ fn Simulation.new(workload: Workload, seed: u64) -> Simulation {
     machines: List.filled(workload.hosts.size, Machine {}),
     network: Network(workload.conditions, seed),
     fates: List.filled(workload.jobs.size, Fate.not_started),
+    reruns: List.filled(workload.jobs.size, 0),
   }
 
   // Crashes go first, so a host does nothing at the instant when it crashes.
@@ -172,7 +176,8 @@ fn Simulation.carry_out(edit self, occurrence: Occurrence) {
 
 fn Simulation.start(edit self, id: JobId) {
   if @machines[id.host].is_down() { return @machines[id.host].delayed_jobs.push(id) }
-  @give(id.host, :start(id, @workload.jobs[id.number].steps, none))
+  job = @workload.jobs[id.number]
+  @give(id.host, :start(id, job.steps, job.rerun))
 }
 
 fn Simulation.give(edit self, host: HostId, input: Input) {
@@ -195,11 +200,16 @@ fn Simulation.act(edit self, host: HostId, action: Action) {
 
 fn Simulation.record(edit self, id: JobId, event: Event) {
   @observer.see(id, event) catch violation { fail BrokenRule { at: @now, violation } }
-  if event is :started { @fates[id.number] = :working }
+  if event is :started | :started_again(_) { @fates[id.number] = :working }
+  if event is :started_again(_) { @reruns[id.number] += 1 }
   if event is :finished { @end(id, :finished(@now)) }
   if event is :aborted {
     @aborts.push(Abort { at: @now, victim: id, cycle: @observer.broken_cycles[id] })
-    @end(id, :aborted(@now))
+    if @fleet.hosts[id.host].is_pausing(id) {
+      @fates[id.number] = :pausing
+    } else {
+      @end(id, :aborted(@now))
+    }
   }
 }
 
@@ -222,5 +232,12 @@ fn Simulation.outcome(self, cut_off: Duration?) -> Outcome {
     if machine.is_down() { hosts_down.push(id) }
   }
 
-  Outcome { fates, aborts: @aborts, hosts_down, traffic: @network.traffic, cut_off }
+  Outcome {
+    fates,
+    reruns: @reruns,
+    aborts: @aborts,
+    hosts_down,
+    traffic: @network.traffic,
+    cut_off,
+  }
 }

@@ -2,8 +2,15 @@
 import ./ids { HostId, JobId, ResourceId }
 import ./jobs { Step }
 import ./network { Condition, Period }
+import ./reruns { Rerun }
 
-pub data PlannedJob { name: Text, host: HostId, start: Duration, steps: List<Step> }
+pub data PlannedJob {
+  name: Text,
+  host: HostId,
+  start: Duration,
+  steps: List<Step>,
+  rerun: Rerun? = none,
+}
 
 pub data Crash { host: HostId, period: Period }
 
@@ -15,6 +22,7 @@ pub data Workload {
   conditions: List<Condition> = [],
   crashes: List<Crash> = [],
   retry_period: Duration = 100ms,
+  has_rerun_line: Bool = false,  // Even one that covers no job.
 }
 
 pub fn Workload.job_id(self, number: Size) -> JobId { JobId { number, host: @jobs[number].host } }
