@@ -14,7 +14,7 @@ pub fn resource(number: Size) -> ResourceId { ResourceId { number, host: number 
 pub fn lock(number: Size) -> Step { :lock(resource(number)) }
 pub fn unlock(number: Size) -> Step { :unlock(resource(number)) }
 pub const work = Step.work(1s)
-pub const always_rerun = Rerun { pause: 1s }
+pub const always_rerun = Rerun { pause: 1s, longest_pause: 1s }
 
 pub data Cluster {
   hosts: List<Host>,

@@ -37,7 +37,15 @@ pub fn Job.new(id: JobId, take steps: List<Step>, rerun: Rerun?) -> Job { Job { 
 pub fn Job.next_run(self) -> Job? {
   rerun = try @rerun
   step = @step + 1
-  Job { id: @id, steps: @steps, rerun, run: @run + 1, pause: rerun.pause, step, first_step: step }
+  Job {
+    id: @id,
+    steps: @steps,
+    rerun: rerun.next(),
+    run: @run + 1,
+    pause: rerun.pause,
+    step,
+    first_step: step,
+  }
 }
 
 pub fn Job.waits_for(self, request: Request) -> Bool {

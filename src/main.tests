@@ -412,6 +412,65 @@ test "a second rerun line for one job is refused" with scenarios {
   })
 }
 
+test "each job's pauses double on their own, up to the longest" with scenarios {
+  with_tool(() => {
+    input = """
+      host a: x, y, p, q
+      job old on a: lock x, work 10ms, lock y, unlock y, work 230ms, lock y, unlock y, work 230ms, lock y
+      job young on a: lock y, work 10ms, lock x
+      job old2 on a: lock p, work 10ms, lock q, unlock q, work 230ms, lock q
+      job young2 on a: lock q, work 10ms, lock p
+      rerun: double up to 70ms, after 30ms
+      """
+    stdout = """
+      young was aborted at 100ms, as the youngest job on this cycle:
+        young waits for x, held by old
+        old waits for y, held by young
+
+      young2 was aborted at 100ms, as the youngest job on this cycle:
+        young2 waits for p, held by old2
+        old2 waits for q, held by young2
+
+      young was aborted at 400ms, as the youngest job on this cycle:
+        young waits for x, held by old
+        old waits for y, held by young
+
+      young2 was aborted at 400ms, as the youngest job on this cycle:
+        young2 waits for p, held by old2
+        old2 waits for q, held by young2
+
+      young was aborted at 700ms, as the youngest job on this cycle:
+        young waits for x, held by old
+        old waits for y, held by young
+
+      JOB     HOST  START  OUTCOME
+      old     a     0s     finished at 700ms
+      young   a     0s     finished at 780ms, on run 4
+      old2    a     0s     finished at 400ms
+      young2  a     0s     finished at 470ms, on run 3
+
+      Jobs: 4 finished, 0 aborted, 0 unfinished
+      Reruns: 5, at most 3 for one job
+      Messages: 0 sent, 0 lost, 0 repeated
+
+      """
+    expect run_command("-", input: input) == CommandResult { stdout }
+  })
+}
+
+test "a longest pause that's shorter than the first is refused" with scenarios {
+  with_tool(() => {
+    input = """
+      host a: x, y
+      job old on a: lock x, work 10ms, lock y, work 30ms
+      job young on a: lock y, work 10ms, lock x, work 5ms
+      rerun: after 2s, double up to 1s
+      """
+    stderr = "deadlock: line 4: 'double up to' can't be shorter than 'after'\n"
+    expect run_command("-", input: input) == CommandResult { exit_code: 2, stderr }
+  })
+}
+
 test "bad input is refused with exit code 2" with scenarios {
   with_tool(() => {
     expect run_command("x")

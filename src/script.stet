@@ -175,16 +175,22 @@ fn Parser.add_rerun(edit self, job_name: Str?, items: [Str]) {
 }
 
 fn parse_rerun(items: [Str]) -> Rerun {
-  var after: Duration? = none
+  var after: Duration? = none, longest: Duration? = none
   for item in items {
     match item.words().list() {
       ["after", length] => set_once(edit after, parse_time(length), "after")
-      else => fail Problem { text: "expected 'after TIME', not '{item}'" }
+      ["double", "up", "to", length] => set_once(edit longest, parse_time(length), "double up to")
+      else => fail Problem { text: "expected 'after TIME' or 'double up to TIME', not '{item}'" }
     }
   }
 
   pause = after else fail Problem { text: "a rerun line needs a colon and 'after TIME'" }
-  Rerun { pause }
+  longest_pause = longest else pause
+  if longest_pause < pause {
+    fail Problem { text: "'double up to' can't be shorter than 'after'" }
+  }
+
+  Rerun { pause, longest_pause }
 }
 
 fn set_once<T>(edit setting: T?, take value: T, name: Str) {

@@ -98,7 +98,7 @@ const statements: List<Text> = [
   "link west to east at 1s: repeat 5%",
   "crash east at 2s for 1s",
   "retry 50ms",
-  "rerun j: after 1s",
+  "rerun j: after 1s, double up to 1m",
 ]
 
 // The script of all those statements, with `line` in place of one of them.
@@ -203,44 +203,48 @@ fn problem_in(line: Str) -> Text {
 }
 
 test problem_in {
-  "hots c"                                 => "expected host, job, network, link, crash, retry or rerun"
-  ": r"                                    => "expected host, job, network, link, crash, retry or rerun"
-  "job k: lock r"                          => "expected 'job NAME on HOST [at TIME]: STEP, ...'"
-  "host"                                   => "expected 'host NAME: RESOURCE, ...'"
-  "link a b: loss 1%"                      => "expected 'link HOST to HOST [at TIME] [for TIME]: FAULT, ...'"
-  "retry"                                  => "expected 'retry TIME'"
-  "crash a: now"                           => "expected 'crash HOST [at TIME] [for TIME]'"
-  "host a"                                 => "there's already a host named 'a'"
-  "host c: r"                              => "there's already a resource named 'r'"
-  "job j on b"                             => "there's already a job named 'j'"
-  "host c: s t"                            => "a resource's name has to be one word, not 's t'"
-  "host c: s,"                             => "a resource's name has to be one word, not ''"
-  "host \u{1b}c"                           => "the line has a control character"
-  "job k on c"                             => "no earlier line declares the host 'c'"
-  "job k on a: lock s"                     => "no earlier line declares the resource 's'"
-  "job k on a: lock r, lock r"             => "the job already holds 'r'"
-  "job k on a: lock r, unlock r, unlock r" => "the job doesn't hold 'r'"
-  "job k on a: nap"                        => "expected 'lock RESOURCE', 'unlock RESOURCE' or 'work TIME', not 'nap'"
-  "job k on a at -1s"                      => "expected a time in whole milliseconds, such as 20ms or 1.5s, not '-1s'"
-  "retry 5us"                              => "expected a time in whole milliseconds, such as 20ms or 1.5s, not '5us'"
-  "job k on a: work 500ns"                 => "expected a time in whole milliseconds, such as 20ms or 1.5s, not '500ns'"
-  "crash a at 1.0005ms"                    => "expected a time in whole milliseconds, such as 20ms or 1.5s, not '1.0005ms'"
-  "retry 1.0000000001s"                    => "expected a time in whole milliseconds, such as 20ms or 1.5s, not '1.0000000001s'"
-  "retry 0s"                               => "retry has to be at least 1ms"
-  "network"                                => "expected a colon and at least one fault"
-  "network: fire"                          => "expected 'loss N%', 'repeat N%' or 'delay TIME[..TIME]', not 'fire'"
-  "network: loss 101%"                     => "expected a rate from 0% to 100%, not '101%'"
-  "network: loss nan%"                     => "expected a rate from 0% to 100%, not 'nan%'"
-  "network: delay 2s..1s"                  => "the delay '2s..1s' has to give its shorter time first"
-  "network: delay 10ms...5s"               => "expected two dots in the delay '10ms...5s'"
-  "link a to a: loss 1%"                   => "a link joins two different hosts"
-  "crash a until 1s"                       => "expected '[at TIME] [for TIME]', not 'until 1s'"
-  "rerun j k: after 1s"                    => "expected 'rerun [JOB]: ITEM, ...'"
-  "rerun k: after 1s"                      => "no earlier line declares the job 'k'"
-  "rerun"                                  => "a rerun line needs a colon and 'after TIME'"
-  "rerun j:"                               => "a rerun line needs a colon and 'after TIME'"
-  "rerun: after 1s, after 1s"              => "the line has 'after' twice"
-  "rerun: after"                           => "expected 'after TIME', not 'after'"
-  "rerun: after 1s,"                       => "expected 'after TIME', not ''"
-  "rerun: after -1s"                       => "expected a time in whole milliseconds, such as 20ms or 1.5s, not '-1s'"
+  "hots c"                                  => "expected host, job, network, link, crash, retry or rerun"
+  ": r"                                     => "expected host, job, network, link, crash, retry or rerun"
+  "job k: lock r"                           => "expected 'job NAME on HOST [at TIME]: STEP, ...'"
+  "host"                                    => "expected 'host NAME: RESOURCE, ...'"
+  "link a b: loss 1%"                       => "expected 'link HOST to HOST [at TIME] [for TIME]: FAULT, ...'"
+  "retry"                                   => "expected 'retry TIME'"
+  "crash a: now"                            => "expected 'crash HOST [at TIME] [for TIME]'"
+  "host a"                                  => "there's already a host named 'a'"
+  "host c: r"                               => "there's already a resource named 'r'"
+  "job j on b"                              => "there's already a job named 'j'"
+  "host c: s t"                             => "a resource's name has to be one word, not 's t'"
+  "host c: s,"                              => "a resource's name has to be one word, not ''"
+  "host \u{1b}c"                            => "the line has a control character"
+  "job k on c"                              => "no earlier line declares the host 'c'"
+  "job k on a: lock s"                      => "no earlier line declares the resource 's'"
+  "job k on a: lock r, lock r"              => "the job already holds 'r'"
+  "job k on a: lock r, unlock r, unlock r"  => "the job doesn't hold 'r'"
+  "job k on a: nap"                         => "expected 'lock RESOURCE', 'unlock RESOURCE' or 'work TIME', not 'nap'"
+  "job k on a at -1s"                       => "expected a time in whole milliseconds, such as 20ms or 1.5s, not '-1s'"
+  "retry 5us"                               => "expected a time in whole milliseconds, such as 20ms or 1.5s, not '5us'"
+  "job k on a: work 500ns"                  => "expected a time in whole milliseconds, such as 20ms or 1.5s, not '500ns'"
+  "crash a at 1.0005ms"                     => "expected a time in whole milliseconds, such as 20ms or 1.5s, not '1.0005ms'"
+  "retry 1.0000000001s"                     => "expected a time in whole milliseconds, such as 20ms or 1.5s, not '1.0000000001s'"
+  "retry 0s"                                => "retry has to be at least 1ms"
+  "network"                                 => "expected a colon and at least one fault"
+  "network: fire"                           => "expected 'loss N%', 'repeat N%' or 'delay TIME[..TIME]', not 'fire'"
+  "network: loss 101%"                      => "expected a rate from 0% to 100%, not '101%'"
+  "network: loss nan%"                      => "expected a rate from 0% to 100%, not 'nan%'"
+  "network: delay 2s..1s"                   => "the delay '2s..1s' has to give its shorter time first"
+  "network: delay 10ms...5s"                => "expected two dots in the delay '10ms...5s'"
+  "link a to a: loss 1%"                    => "a link joins two different hosts"
+  "crash a until 1s"                        => "expected '[at TIME] [for TIME]', not 'until 1s'"
+  "rerun j k: after 1s"                     => "expected 'rerun [JOB]: ITEM, ...'"
+  "rerun k: after 1s"                       => "no earlier line declares the job 'k'"
+  "rerun"                                   => "a rerun line needs a colon and 'after TIME'"
+  "rerun j:"                                => "a rerun line needs a colon and 'after TIME'"
+  "rerun: after 1s, after 1s"               => "the line has 'after' twice"
+  "rerun: after"                            => "expected 'after TIME' or 'double up to TIME', not 'after'"
+  "rerun: after 1s,"                        => "expected 'after TIME' or 'double up to TIME', not ''"
+  "rerun: double up to 1s"                  => "a rerun line needs a colon and 'after TIME'"
+  "rerun: double up to 1s, double up to 1s" => "the line has 'double up to' twice"
+  "rerun: double up to 999ms, after 1s"     => "'double up to' can't be shorter than 'after'"
+  "rerun: double up to 1s, after 1s"        => "no problem"
+  "rerun: after -1s"                        => "expected a time in whole milliseconds, such as 20ms or 1.5s, not '-1s'"
 }

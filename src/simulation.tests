@@ -219,6 +219,43 @@ test "a victim's probes die out even if its host can't be asked about them" {
   expect late_origins.sorted() == [1, 2]
 }
 
+// Job 1 is aborted `times` times, if it's run again that often and within ten seconds.
+fn repeated_deadlock(times: Int, lines: Str) -> Text {
+  """
+    host a: x, y
+    job old on a: lock x{", work 10s, lock y, unlock y".repeat(times)}
+    job young on a: lock y, lock x
+    {lines}
+    """
+}
+
+// The time from each abort to the start of the next run.
+fn pauses_in(text: Str) -> List<Duration> {
+  var pauses = List<Duration>(), aborted_at = 0s
+  for (at, happening) in happenings_in(text) {
+    if happening is :job(_, :aborted) { aborted_at = at }
+    if happening is :job(_, :started_again(_)) { pauses.push(at - aborted_at) }
+  }
+
+  pauses
+}
+
+fn five_pauses(lines: Str) -> List<Duration> { pauses_in(repeated_deadlock(5, lines)) }
+
+test five_pauses {
+  "rerun: after 1s"                                         => [1s, 1s, 1s, 1s, 1s]
+  "rerun: after 1s, double up to 5s"                        => [1s, 2s, 4s, 5s, 5s]
+  "rerun: after 0ms, double up to 5s"                       => [0s, 0s, 0s, 0s, 0s]
+  "rerun: after 1s, double up to 5s\nrerun young: after 2s" => [2s, 2s, 2s, 2s, 2s]
+  // The second pause begins at 20s, and again at 21.5s. The crash doesn't double it.
+  "rerun: after 1s, double up to 9s\ncrash a at 21s for 500ms" => [1s, 3500ms, 4s, 8s, 9s]
+}
+
+test "a pause stays at its longest, however often it's doubled" {
+  pauses = pauses_in(repeated_deadlock(100, "rerun: after 1ms, double up to 1s"))
+  expect pauses[10..] == List.filled(90, 1s)
+}
+
 // Jobs that lock a few resources in any order, with crashes and partitions that all come to an end.
 fn random_script(edit rng: Rng) -> Text {
   var text = "host h0: r0, r3\nhost h1: r1, r4\nhost h2: r2\nretry {rng.between(20, 300)}ms\n"
