@@ -40,7 +40,7 @@ pub fn Job.next_run(self) -> Job? {
   Job {
     id: @id,
     steps: @steps,
-    rerun: rerun.next(),
+    rerun: try rerun.next(),
     run: @run + 1,
     pause: rerun.pause,
     step,

@@ -471,6 +471,72 @@ test "a longest pause that's shorter than the first is refused" with scenarios {
   })
 }
 
+test "an abort is final once the job's limit is used up" with scenarios {
+  with_tool(() => {
+    input = """
+      host a: x, y, p, q
+      job old on a: lock x, work 10ms, lock y, unlock y, work 230ms, lock y, unlock y, work 230ms, lock y
+      job young on a: lock y, work 10ms, lock x
+      job old2 on a: lock p, work 10ms, lock q
+      job young2 on a: lock q, work 10ms, lock p
+      rerun young: after 50ms, limit 1
+      rerun: after 1s, limit 0
+      """
+    stdout = """
+      young was aborted at 100ms, as the youngest job on this cycle:
+        young waits for x, held by old
+        old waits for y, held by young
+
+      young2 was aborted at 100ms, as the youngest job on this cycle:
+        young2 waits for p, held by old2
+        old2 waits for q, held by young2
+
+      young was aborted at 400ms, as the youngest job on this cycle:
+        young waits for x, held by old
+        old waits for y, held by young
+
+      JOB     HOST  START  OUTCOME
+      old     a     0s     finished at 630ms
+      young   a     0s     aborted at 400ms, on run 2
+      old2    a     0s     finished at 100ms
+      young2  a     0s     aborted at 100ms
+
+      Jobs: 2 finished, 2 aborted, 0 unfinished
+      Reruns: 1, at most 1 for one job
+      Messages: 0 sent, 0 lost, 0 repeated
+
+      """
+    expect run_command("-", input: input) == CommandResult { stdout }
+  })
+}
+
+test "a crash begins a pause again, and uses up none of the limit" with scenarios {
+  with_tool(() => {
+    input = """
+      host a: x, y
+      job old on a: lock x, work 10ms, lock y, work 30ms
+      job young on a: lock y, work 10ms, lock x, work 5ms
+      rerun young: after 50ms, double up to 1s, limit 1
+      crash a at 140ms for 1s
+      """
+    stdout = """
+      young was aborted at 100ms, as the youngest job on this cycle:
+        young waits for x, held by old
+        old waits for y, held by young
+
+      JOB    HOST  START  OUTCOME
+      old    a     0s     finished at 130ms
+      young  a     0s     finished at 1.205s, on run 2
+
+      Jobs: 2 finished, 0 aborted, 0 unfinished
+      Reruns: 1, at most 1 for one job
+      Messages: 0 sent, 0 lost, 0 repeated
+
+      """
+    expect run_command("-", input: input) == CommandResult { stdout }
+  })
+}
+
 test "bad input is refused with exit code 2" with scenarios {
   with_tool(() => {
     expect run_command("x")

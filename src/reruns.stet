@@ -1,10 +1,15 @@
-// When an aborted job is run again.
+// Whether an aborted job is run again, and when.
 
 // What's to come for a job, from its next abort on.
 pub data Rerun {
   pause: Duration,
   longest_pause: Duration,  // If pauses don't double, this is the same.
+  limit: Size? = none,      // How many more times the job may be run again.
 } where 0s <= pause <= longest_pause
 
-// Returns what's to come once this rerun has been used.
-pub fn Rerun.next(self) -> Rerun { Rerun { ..self, pause: min(@pause * 2, @longest_pause) } }
+// Returns what's to come after one more rerun, or none if the limit doesn't allow one.
+pub fn Rerun.next(self) -> Rerun? {
+  var next = Rerun { ..self, pause: min(@pause * 2, @longest_pause) }
+  if @limit is some(limit) { next.limit = try Size.of(limit - 1) }
+  next
+}

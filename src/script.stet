@@ -175,12 +175,15 @@ fn Parser.add_rerun(edit self, job_name: Str?, items: [Str]) {
 }
 
 fn parse_rerun(items: [Str]) -> Rerun {
-  var after: Duration? = none, longest: Duration? = none
+  var after: Duration? = none, longest: Duration? = none, limit: Size? = none
   for item in items {
     match item.words().list() {
       ["after", length] => set_once(edit after, parse_time(length), "after")
       ["double", "up", "to", length] => set_once(edit longest, parse_time(length), "double up to")
-      else => fail Problem { text: "expected 'after TIME' or 'double up to TIME', not '{item}'" }
+      ["limit", count] => set_once(edit limit, parse_limit(count), "limit")
+      else => fail Problem {
+        text: "expected 'after TIME', 'double up to TIME' or 'limit N', not '{item}'",
+      }
     }
   }
 
@@ -190,7 +193,12 @@ fn parse_rerun(items: [Str]) -> Rerun {
     fail Problem { text: "'double up to' can't be shorter than 'after'" }
   }
 
-  Rerun { pause, longest_pause }
+  Rerun { pause, longest_pause, limit }
+}
+
+// No job can be run as often as the largest Size, so any larger limit means the same as that.
+fn parse_limit(word: Str) -> Size {
+  word.parse_size_clamped() else fail Problem { text: "expected a whole number, not '{word}'" }
 }
 
 fn set_once<T>(edit setting: T?, take value: T, name: Str) {

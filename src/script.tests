@@ -77,6 +77,13 @@ test "a rerun line covers its job, and one without a name covers the others wher
   expect parse(lines.join("\n")).jobs.map(job => job.rerun?.pause) == [2s, 0s]
 }
 
+test "a rerun's items may come in any order" {
+  var items: List<Str> = ["after 1s", "limit 3"]
+  items.swap(0, each(0..2))
+  items.insert(each(0..=2), "double up to 1m")
+  expect parse_rerun(items) == Rerun { pause: 1s, longest_pause: 1m, limit: 3 }
+}
+
 test "a rerun line is refused if it's the second of its kind, or comes before its job" {
   expect parse("rerun: after 1s\nrerun: after 1s") fails ScriptError {
     line_number: 2,
@@ -98,7 +105,7 @@ const statements: List<Text> = [
   "link west to east at 1s: repeat 5%",
   "crash east at 2s for 1s",
   "retry 50ms",
-  "rerun j: after 1s, double up to 1m",
+  "rerun j: after 1s, double up to 1m, limit 3",
 ]
 
 // The script of all those statements, with `line` in place of one of them.
@@ -240,11 +247,14 @@ test problem_in {
   "rerun"                                   => "a rerun line needs a colon and 'after TIME'"
   "rerun j:"                                => "a rerun line needs a colon and 'after TIME'"
   "rerun: after 1s, after 1s"               => "the line has 'after' twice"
-  "rerun: after"                            => "expected 'after TIME' or 'double up to TIME', not 'after'"
-  "rerun: after 1s,"                        => "expected 'after TIME' or 'double up to TIME', not ''"
+  "rerun: after"                            => "expected 'after TIME', 'double up to TIME' or 'limit N', not 'after'"
+  "rerun: after 1s,"                        => "expected 'after TIME', 'double up to TIME' or 'limit N', not ''"
   "rerun: double up to 1s"                  => "a rerun line needs a colon and 'after TIME'"
   "rerun: double up to 1s, double up to 1s" => "the line has 'double up to' twice"
   "rerun: double up to 999ms, after 1s"     => "'double up to' can't be shorter than 'after'"
   "rerun: double up to 1s, after 1s"        => "no problem"
+  "rerun: limit 0, after 1s, limit 0"       => "the line has 'limit' twice"
+  "rerun: after 1s, limit -1"               => "expected a whole number, not '-1'"
+  "rerun: after 1s, limit 1.5"              => "expected a whole number, not '1.5'"
   "rerun: after -1s"                        => "expected a time in whole milliseconds, such as 20ms or 1.5s, not '-1s'"
 }

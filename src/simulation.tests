@@ -247,6 +247,10 @@ test five_pauses {
   "rerun: after 1s, double up to 5s"                        => [1s, 2s, 4s, 5s, 5s]
   "rerun: after 0ms, double up to 5s"                       => [0s, 0s, 0s, 0s, 0s]
   "rerun: after 1s, double up to 5s\nrerun young: after 2s" => [2s, 2s, 2s, 2s, 2s]
+  "rerun: after 1s, limit 0"                                => []
+  "rerun: after 1s, limit 3"                                => [1s, 1s, 1s]
+  "rerun: after 1s, limit 99999999999999999999"             => [1s, 1s, 1s, 1s, 1s]
+  "rerun: after 1s, limit 1\nrerun young: after 2s"         => [2s, 2s, 2s, 2s, 2s]
   // The second pause begins at 20s, and again at 21.5s. The crash doesn't double it.
   "rerun: after 1s, double up to 9s\ncrash a at 21s for 500ms" => [1s, 3500ms, 4s, 8s, 9s]
 }
