@@ -1,10 +1,11 @@
 // Runs random jobs against a network that's crueler than the simulator's: any message may be lost,
 // repeated, or kept back for any length of time, and any host may crash between any two inputs.
 import random { Rng }
-import ./cluster { Cluster, host_count, lock, unlock, work }
+import ./cluster { Cluster, always_rerun, host_count, lock, unlock, work }
 import ./jobs { Step }
 import ./messages { Envelope, Message }
 import ./observer { Observer }
+import ./reruns { Rerun }
 
 // Locks, unlocks and works at random, with so few resources that jobs often deadlock.
 fn random_steps(edit rng: Rng, resource_count: Size) -> List<Step> {
@@ -34,12 +35,12 @@ fn is_picked_on(message: Message, youngest: Size) -> Bool {
   }
 }
 
-fn after_adversary(edit rng: Rng, job_count: Size, moves: Size) -> Cluster {
+fn after_adversary(edit rng: Rng, job_count: Size, moves: Size, rerun: Rerun?) -> Cluster {
   resource_count = rng.between(2, 7)
   var cluster = Cluster(), kept_back = List<Envelope>()
   for host in 0..host_count { cluster.advance_clock(host, rng.below(500)) }
   for number in 0..job_count {
-    cluster.start(number, random_steps(edit rng, resource_count))
+    cluster.start(number, random_steps(edit rng, resource_count), rerun)
   }
 
   for _ in 0..moves {
@@ -52,6 +53,9 @@ fn after_adversary(edit rng: Rng, job_count: Size, moves: Size) -> Cluster {
     }
 
     envelope = cluster.in_flight.swap_remove(rng.below(cluster.in_flight.size))
+
+    // Any message of one run may turn up again in a later one.
+    if rerun is not none { kept_back.push(envelope) }
     if is_picked_on(envelope.message, job_count - 1) {
       if envelope.message is :probe_holder(_, _) { kept_back.push(envelope) }
       if rng.chance(0.2) { cluster.deliver(envelope) }
@@ -64,10 +68,10 @@ fn after_adversary(edit rng: Rng, job_count: Size, moves: Size) -> Cluster {
   cluster
 }
 
-// Returns how many jobs were aborted.
-fn run_against_adversary(edit rng: Rng) -> Size {
+// Returns how many aborts there were. If jobs are run again, it has to be without a limit.
+fn run_against_adversary(edit rng: Rng, rerun: Rerun? = none) -> Size {
   job_count = rng.between(2, 7)
-  var cluster = after_adversary(edit rng, job_count, 1500)
+  var cluster = after_adversary(edit rng, job_count, 1500, rerun)
 
   // Once the network behaves, every job has to end, and the hosts have to fall quiet.
   for _ in 0..1000 {
@@ -76,7 +80,8 @@ fn run_against_adversary(edit rng: Rng) -> Size {
   }
 
   expect cluster.in_flight.is_empty() and cluster.timers.is_empty()
-  expect cluster.events.count(((_, event)) => event is :finished | :aborted) == job_count
+  final_aborts = if rerun is none { cluster.aborted().size } else { 0 }
+  expect cluster.events.count(((_, event)) => event is :finished) + final_aborts == job_count
 
   var observer = Observer()
   for (id, event) in cluster.events { expect observer.see(id, event) succeeds }
@@ -95,11 +100,26 @@ test "the same holds over many fixed runs, which have plenty of cycles" {
   expect aborted > 5000
 }
 
+test "whatever is left over from earlier runs, each abort is fair and every job finishes" (
+  seed: u64,
+) {
+  var rng = random.new(seed)
+  _ = run_against_adversary(edit rng, always_rerun)
+}
+
+test "the same holds over many fixed runs, which have plenty of reruns" {
+  set_time_limit(120s)
+  var rng = random.new(1), aborted = 0
+  for _ in 0..5000 { aborted += run_against_adversary(edit rng, always_rerun) }
+  expect aborted > 5000
+}
+
 test "whatever the network did, an ended wait's probes die out once it behaves" {
   set_time_limit(120s)
+  rerun: Rerun? = each(none, always_rerun)
   var rng = random.new(1)
   for _ in 0..2000 {
-    var cluster = after_adversary(edit rng, 7, rng.below(1000))
+    var cluster = after_adversary(edit rng, 7, rng.below(1000), rerun)
     expect cluster.outlived_waits() == []
   }
 }

@@ -1,5 +1,6 @@
 import random { Rng }
 import ./script
+import ./workloads { PlannedJob }
 
 fn outcome_of(text: Str, seed: u64 = 1) -> Outcome {
   run(script.parse(text), seed, 1h, (_, _) => {})
@@ -317,4 +318,111 @@ test "the same holds over many fixed scripts, which have plenty of cycles" {
   var rng = random.new(1), aborted = 0
   for _ in 0..2000 { aborted += run_random_script(edit rng) }
   expect aborted > 1000
+}
+
+// A rerun line, as it's written.
+data RerunLine { after_ms: Int, longest_ms: Int?, limit: Int? }
+
+fn random_rerun_line(edit rng: Rng) -> RerunLine {
+  after_ms = rng.below(4) * 50
+  RerunLine {
+    after_ms,
+    longest_ms: if rng.chance(0.5) { after_ms + rng.below(1000) } else { none },
+    limit: if rng.chance(0.3) { rng.below(3) } else { none },
+  }
+}
+
+fn RerunLine.items(self) -> Text {
+  var items = "after {@after_ms}ms"
+  if @longest_ms is some(ms) { items += ", double up to {ms}ms" }
+  if @limit is some(limit) { items += ", limit {limit}" }
+  items
+}
+
+fn RerunLine.pause_after(self, run: Int) -> Duration {
+  longest_ms = @longest_ms else return Duration.from_ms(@after_ms)
+  Duration.from_ms(min(@after_ms * 2.pow(run - 1), longest_ms))
+}
+
+// What a job reports of its steps, in a run that isn't aborted.
+fn whole_run(job: PlannedJob) -> List<Event> {
+  var events = List<Event>()
+  for step in job.steps {
+    match step {
+      :lock(resource) => events += [:waiting(resource), :locked(resource)]
+      :unlock(resource) => events.push(:unlocked(resource))
+      :work(_) => {}
+    }
+  }
+
+  events + [:finished]
+}
+
+// Follows one job through all its runs, and returns how many it had and how the last one ended.
+fn follow(
+  id: JobId,
+  job: PlannedJob,
+  line: RerunLine,
+  happenings: [(Duration, Happening)],
+) -> (Int, Fate) {
+  var run = 1, events = List<Event>(), pause_began: Duration? = none, fate: Fate? = none
+  for (at, happening) in happenings {
+    if happening == :restarted(id.host) and pause_began is not none { pause_began = at }
+    :job(actor, event) = happening else continue
+    if actor != id or event is :ignored_stale_probe { continue }
+
+    expect fate is none and (pause_began is not none) == (event is :started_again(_))
+    match event {
+      :started_again(number) => {
+        expect number == run + 1 and pause_began == at - line.pause_after(run)
+        run += 1
+        events.clear()
+        pause_began = none
+      }
+      :aborted => {
+        expect events == whole_run(job).first_items(events.size)
+        if line.limit == run - 1 { fate = :aborted(at) } else { pause_began = at }
+      }
+      :finished => {
+        expect events + [event] == whole_run(job)
+        fate = :finished(at)
+      }
+      :waiting(_) | :locked(_) | :unlocked(_) => events.push(event)
+      :started | :relayed_probe(_) | :suspected_cycle | :ignored_stale_probe => {}
+    }
+  }
+
+  (run, fate else panic("the job never ended"))
+}
+
+// Returns how many reruns there were.
+fn run_random_script_with_reruns(edit rng: Rng) -> Int {
+  (general, own) = (random_rerun_line(edit rng), random_rerun_line(edit rng))
+  text = "rerun: {general.items()}\n{random_script(edit rng)}rerun j1: {own.items()}"
+  workload = script.parse(text)
+  seed = u64(rng.below(1000))
+  var happenings = List<(Duration, Happening)>()
+  outcome = run(workload, seed, 1h, (at, happening) => happenings.push((at, happening)))
+  expect outcome == outcome_of(text, seed)
+
+  for number, job in workload.jobs {
+    line = if job.name == "j1" { own } else { general }
+    expect (outcome.reruns[number] + 1, outcome.fates[number])
+      == follow(workload.job_id(number), job, line, happenings)
+  }
+
+  expect outcome.aborts.size == outcome.reruns.sum() + aborted_in(outcome).size
+  outcome.reruns.sum()
+}
+
+test "a job is run again just as its line says, until it finishes or meets its limit" (seed: u64) {
+  var rng = random.new(seed)
+  _ = run_random_script_with_reruns(edit rng)
+}
+
+test "the same holds over many fixed scripts, which have plenty of reruns" {
+  set_time_limit(120s)
+  var rng = random.new(1), reruns = 0
+  for _ in 0..2000 { reruns += run_random_script_with_reruns(edit rng) }
+  expect reruns > 2000
 }
