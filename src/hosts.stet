@@ -106,6 +106,10 @@ pub fn Host.handle(edit self, input: Input) -> List<Action> {
     }
   }
 
+  claim every id: JobId {
+    if result.has(:report(id, :aborted)) { @wait_of(id) is none and not @holds_a_lock(id) }
+  }
+
   // An ended wait never comes back, and its probes abort nobody, whatever the job does next.
   claim @has_kept_ended_waits(old self)
   claim if input is :receive(envelope) and envelope.message is :probe_holder(_, probe) {
@@ -314,6 +318,18 @@ fn Host.receive_probe(edit self, via: Request, probe: Probe, edit actions: List<
 }
 
 fn Host.abort(edit self, id: JobId, edit actions: List<Action>) {
+  claim @adds_only_routine(old actions, actions)
+  claim @has_dropped_nothing(old self, old actions, actions)
+  claim @id == old @id and @clock == old @clock and identical(@locks, old @locks)
+  claim identical(@started, old @started) and identical(@news, old @news)
+  claim every other: JobId {
+    other == id or identical(@jobs.get(other), (old @jobs).get(other))
+  }
+
+  claim every request in old @unacknowledged_releases { @unacknowledged_releases.has(request) }
+  claim (old @jobs).get(id) is some(was)
+    and if @jobs.get(id) is some(job) { job.pause is not none and job.step > was.step }
+
   next_run = @jobs[id].next_run()
   @end(id, edit actions)
   @jobs[id] = next_run else return
@@ -330,8 +346,10 @@ fn Host.run(edit self, id: JobId, edit actions: List<Action>) {
   claim @has_run_on(old self)
   claim @has_dropped_nothing(old self, old actions, actions)
   claim @adds_only_routine(old actions, actions)
+  claim if (old self).is_pausing(id) { identical(self, old self) }
 
   loop {
+    invariant if (old self).is_pausing(id) { identical(self, old self) }
     invariant @has_run_on(old self) and @adds_only_routine(old actions, actions)
     invariant @has_dropped_nothing(old self, old actions, actions)
 

@@ -35,6 +35,10 @@ pub fn Job.new(id: JobId, take steps: List<Step>, rerun: Rerun?) -> Job { Job { 
 
 // Returns the job in the pause that follows an abort, or none if the abort is final.
 pub fn Job.next_run(self) -> Job? {
+  claim if result is some(next) {
+    next.id == @id and next.step > @step and next.pause is not none
+  }
+
   rerun = try @rerun
   step = @step + 1
   Job {

@@ -105,6 +105,7 @@ pub proof fn confirmed_job_is_on_cycle(
 
   if envelope.message is :probe_holder(_, probe) {
     confirmed_waits_overlapped(history, id, envelope, probe, tick)
+    prove probe.origin.job == id
     prove every cycle: Chain {
       if is_cycle(history.at(probe.launched), cycle) and cycle.waits[0] == probe.origin {
         is_cycle(hosts, cycle)
