@@ -106,8 +106,23 @@ pub fn Host.handle(edit self, input: Input) -> List<Action> {
     }
   }
 
+  // An abort gives up all that the job has asked for so far, and `has_kept_locks` makes that final.
   claim every id: JobId {
     if result.has(:report(id, :aborted)) { @wait_of(id) is none and not @holds_a_lock(id) }
+  }
+
+  claim every request: Request {
+    if result.has(:report(request.job, :aborted)) {
+      if (old self).waits_for(request) or (old self).has_ended(request) { @has_given_up(request) }
+    }
+  }
+
+  // So what's left over from an earlier run gives no job a lock, takes none, and aborts nobody.
+  claim every left_over: Request {
+    if (old self).has_given_up(left_over) and input.is_about(left_over) {
+      every id: JobId { not result.has(:report(id, :aborted)) }
+        and every request: Request { @holds(request) == (old self).holds(request) }
+    }
   }
 
   // An ended wait never comes back, and its probes abort nobody, whatever the job does next.

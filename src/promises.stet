@@ -85,6 +85,16 @@ pub spec fn Input.brings(self, message: Message) -> Bool {
   self is :receive(envelope) and envelope.message == message
 }
 
+// Whether it's a message to a job's host that names this request.
+spec fn Input.is_about(self, request: Request) -> Bool {
+  self is :receive(envelope) and match envelope.message {
+    :grant(named) | :released(named) | :question(named) => named == request
+    :recall_holder(_, named) | :answer(_, named, _) => named == request
+    :probe_holder(via, probe) => via == request or probe.origin == request
+    :acquire(_) | :release(_) | :probe_lock(_, _) | :recall_lock(_, _) => false
+  }
+}
+
 pub spec fn Input.tells_end_of(self, wait: Request) -> Bool {
   self is :receive(envelope)
     and envelope.message is :answer(_, ended, true) | :recall_holder(_, ended)
