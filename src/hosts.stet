@@ -100,9 +100,21 @@ pub fn Host.handle(edit self, input: Input) -> List<Action> {
     result.has(:report(id, :aborted)) == (old self).is_confirmed_by(id, input)
   }
 
+  // An aborted job is gone for good, unless it has a next run. Then its pause begins at once.
   claim every id: JobId {
     if result.has(:report(id, :aborted)) {
-      @started.has(id) and (not @jobs.has(id) or @is_pausing(id))
+      @started.has(id)
+        and (old @jobs).get(id) is some(was)
+        and identical(@jobs.get(id), was.next_run())
+        and @times_pause(id, result)
+    }
+  }
+
+  // Only its timer ends a pause. A crash begins it again in full, and uses up none of the limit.
+  claim every id: JobId {
+    if (old self).is_pausing(id) and input != :timer(:pause_done(id)) {
+      identical(@jobs.get(id), (old @jobs).get(id))
+        and if input is :restart { @times_pause(id, result) }
     }
   }
 
@@ -342,8 +354,8 @@ fn Host.abort(edit self, id: JobId, edit actions: List<Action>) {
   }
 
   claim every request in old @unacknowledged_releases { @unacknowledged_releases.has(request) }
-  claim (old @jobs).get(id) is some(was)
-    and if @jobs.get(id) is some(job) { job.pause is not none and job.step > was.step }
+  claim (old @jobs).get(id) is some(was) and identical(@jobs.get(id), was.next_run())
+  claim @times_pause(id, actions)
 
   next_run = @jobs[id].next_run()
   @end(id, edit actions)
@@ -361,7 +373,7 @@ fn Host.run(edit self, id: JobId, edit actions: List<Action>) {
   claim @has_run_on(old self)
   claim @has_dropped_nothing(old self, old actions, actions)
   claim @adds_only_routine(old actions, actions)
-  claim if (old self).is_pausing(id) { identical(self, old self) }
+  claim if (old self).is_pausing(id) { identical(self, old self) and @times_pause(id, actions) }
 
   loop {
     invariant if (old self).is_pausing(id) { identical(self, old self) }
@@ -403,8 +415,11 @@ fn Host.end(edit self, id: JobId, edit actions: List<Action>) {
 
   claim every request in old @unacknowledged_releases { @unacknowledged_releases.has(request) }
 
+  claim (old @jobs).get(id) is some(was) and @releases_up_to(id, was.step)
+
   job = @jobs.swap_remove(id) else panic("only a job that's under way can end")
   for request in job.held {
+    invariant @releases_up_to(id, job.step)
     invariant old @is_retry_set or not @is_retry_set or @has_asked_for_retry(actions)
 
     @release(request, edit actions)
@@ -489,6 +504,8 @@ fn Host.forget_ended_probes(edit self) {
     }
   }
 
+  claim @has_kept_pauses(old self)
+
   for _, edit job in @jobs { job.forget_probes_from(@news.ended) }
 }
 
@@ -539,6 +556,11 @@ fn Host.restart(edit self, edit actions: List<Action>) {
   claim @has_kept_locks(old self, :restart)
   claim @has_kept_waits(old self, :restart) and @has_kept_ended_waits(old self)
   claim @has_kept_probes(old self, :restart)
+  claim @has_kept_pauses(old self)
+  claim every id: JobId {
+    if (old self).is_pausing(id) { @times_pause(id, actions) }
+  }
+
   claim identical(@locks, old @locks)
   claim every request: Request { @answers_for(request) or not (old self).answers_for(request) }
   claim every message: Message {
@@ -562,6 +584,8 @@ fn Host.forget_relayed_probes(edit self) {
     }
   }
 
+  claim @has_kept_pauses(old self)
+
   for _, edit job in @jobs { job.forget_relayed_probes() }
 }
 
@@ -569,7 +593,16 @@ fn Host.resume_work(edit self, edit actions: List<Action>) {
   claim @has_run_on(old self) and @adds_only_routine(old actions, actions)
   claim @has_dropped_nothing(old self, old actions, actions)
 
-  for id in @jobs.keys() {
+  claim every id: JobId {
+    if (old self).is_pausing(id) { @times_pause(id, actions) }
+  }
+
+  ids = @jobs.keys()
+  for done, id in ids {
+    invariant every other in ids[..done] {
+      if (old self).is_pausing(other) { @times_pause(other, actions) }
+    }
+
     invariant @has_run_on(old self) and @adds_only_routine(old actions, actions)
 
     if @jobs[id].wait is none { @run(id, edit actions) }

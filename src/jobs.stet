@@ -35,8 +35,17 @@ pub fn Job.new(id: JobId, take steps: List<Step>, rerun: Rerun?) -> Job { Job { 
 
 // Returns the job in the pause that follows an abort, or none if the abort is final.
 pub fn Job.next_run(self) -> Job? {
-  claim if result is some(next) {
-    next.id == @id and next.step > @step and next.pause is not none
+  claim (result is not none) == (@rerun is some(rerun) and rerun.limit != 0)
+
+  // It keeps its id, which gives its age, and is back at the first step of the same script.
+  claim if result is some(next) and @rerun is some(rerun) {
+    next.id == @id
+      and next.run == @run + 1
+      and next.steps == @steps
+      and next.first_step == next.step
+      and next.step > @step
+      and next.pause == rerun.pause
+      and next.rerun == rerun.next()
   }
 
   rerun = try @rerun

@@ -206,6 +206,11 @@ spec fn Host.answers_for(self, request: Request) -> Bool {
   @waits_for(request) or @holds(request) or @owes(:release(request))
 }
 
+// Whether the job's unacknowledged releases all come from this step or earlier ones.
+spec fn Host.releases_up_to(self, id: JobId, step: Size) -> Bool {
+  every request in @unacknowledged_releases { request.job != id or request.step <= step }
+}
+
 spec fn Host.sends(self, message: Message, actions: [Action]) -> Bool {
   actions.has(:send(Envelope { from: @id, sent: @clock, message }))
 }
@@ -227,6 +232,20 @@ spec fn Host.will_retry(self) -> Bool {
 
 spec fn Host.has_asked_for_retry(self, actions: [Action]) -> Bool {
   actions.has(:set_timer(@retry_period, :retry))
+}
+
+// If the job is in its pause, the actions set a timer for the whole of it.
+spec fn Host.times_pause(self, id: JobId, actions: [Action]) -> Bool {
+  if @jobs.get(id) is some(job) and job.pause is some(pause) {
+    actions.has(:set_timer(pause, :pause_done(id)))
+  }
+}
+
+// Whether each job that was in its pause is just as it was.
+spec fn Host.has_kept_pauses(self, before: Host) -> Bool {
+  every id: JobId {
+    if before.is_pausing(id) { identical(@jobs.get(id), before.jobs.get(id)) }
+  }
 }
 
 // Whether it has dropped no request and no action since `before`, and has set the timer if need be.
@@ -256,6 +275,7 @@ spec fn Host.has_run_on(self, before: Host) -> Bool {
   @id == before.id
     and @clock == before.clock
     and identical(@locks, before.locks)
+    and @has_kept_pauses(before)
     and every id: JobId {
       if before.wait_of(id) is not none {
         identical(@jobs.get(id), before.jobs.get(id))

@@ -9,6 +9,13 @@ pub data Rerun {
 
 // Returns what's to come after one more rerun, or none if the limit doesn't allow one.
 pub fn Rerun.next(self) -> Rerun? {
+  claim (result is none) == (@limit == 0)
+  claim if result is some(after) {
+    after.pause == min(@pause + @pause, @longest_pause)
+      and after.longest_pause == @longest_pause
+      and if @limit is some(limit) { after.limit == limit - 1 } else { after.limit is none }
+  }
+
   var next = Rerun { ..self, pause: min(@pause * 2, @longest_pause) }
   if @limit is some(limit) { next.limit = try Size.of(limit - 1) }
   next
