@@ -37,3 +37,9 @@ awk 'BEGIN {
 echo "$faults" >> pairs
 "$PROGRAM" pairs > out
 grep -qx 'Jobs: 50000 finished, 50000 aborted, 0 unfinished' out
+
+# The same, with a rerun line for each job.
+awk 'BEGIN { for (j = 0; j < 100000; j++) printf "rerun j%d: after 5s, limit 1\n", j }' >> pairs
+"$PROGRAM" pairs > out
+grep -qx 'Jobs: 100000 finished, 0 aborted, 0 unfinished' out
+grep -qx 'Reruns: 50000, at most 1 for one job' out
