@@ -31,6 +31,9 @@ pub type Job {
   claim if @pause is not none { @held.is_empty() and @wait is none }
   claim every method { @id == old @id and @step >= old @step }
 
+  // Only `next_run` uses up the limit or lengthens the pause.
+  claim every method { @rerun == old @rerun and @run == old @run }
+
 pub fn Job.new(id: JobId, take steps: List<Step>, rerun: Rerun?) -> Job { Job { id, steps, rerun } }
 
 // Returns the job in the pause that follows an abort, or none if the abort is final.
