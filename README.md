@@ -43,10 +43,20 @@ script or option, 3 if output was lost, and 4 if the hosts were caught breaking 
 | `link east to west at 1s for 2s: loss 100%` | The same for one direction of one link. |
 | `crash east at 1s for 500ms` | The host is down for that time. |
 | `retry 100ms` | How often hosts resend. This is the default. |
+| `rerun a: after 1s, double up to 1m, limit 3` | Runs the job again if it's aborted. Without a name, it covers every job that has no line of its own. |
 
 Without `at`, the time is 0s, and without `for`, it lasts forever. `#` begins a comment at the start
 of a line, or after a space or a tab. Anywhere else it's an ordinary character, as in `row#1`. Lines
 end in LF or CR LF. A carriage return with more text after it on its line is refused, even in a comment.
+
+A `rerun` line's items come in any order, and a job's own line takes nothing from the one without a name.
+- `after TIME` is required. An aborted job pauses this long, and then starts again from its first step.
+- `double up to TIME` makes each later pause twice the one before, but no longer than this.
+- `limit N` is how many times the job may be run again. Without it there's no limit.
+
+The report then has a paragraph for every abort, and a line that counts the reruns that have started.
+A job's row says how its latest run went, as in `finished at 165ms, on run 2`. A job in its pause
+shows `waits to start run 2`, and is unfinished.
 
 ## The rules that hosts follow
 
@@ -68,12 +78,16 @@ end in LF or CR LF. A carriage return with more text after it on its line is ref
   the wait has ended, it drops its probes for good. Silence drops nothing, so loss costs a live
   probe none of its progress. When an aborted job's request is taken out of its queue, a recall also
   follows its probes along the chain, once, in case its host can no longer be asked.
+- **Reruns.** A job keeps its age however often it's run, so in time it's the oldest, and can't be
+  a victim. Each request names its step, and steps are counted on through all of a job's runs. So
+  whatever an earlier run left behind is just a late message about a step that's over.
 - **Crashes.** Jobs, locks, the clock and what the host has heard of waits are on disk and survive.
   The host loses its timers, the probes that it was relaying and the messages that arrive while it's
-  down. Work in progress starts again.
+  down. Work in progress starts again, and so does a pause.
 
-src/hosts.stet has the rules, with jobs.stet, locks.stet, probes.stet and news.stet. promises.stet
-and safety/ are only for proofs, and fleet.stet holds all the hosts together. The rest is the simulator.
+src/hosts.stet has the rules, with jobs.stet, locks.stet, probes.stet, news.stet and reruns.stet.
+promises.stet and safety/ are only for proofs, and fleet.stet holds all the hosts together. The rest
+is the simulator.
 
 ## What it costs
 
@@ -86,10 +100,24 @@ the last job ends after 7 simulated minutes.
 At 80% loss, a probe takes about four simulated minutes to go round a cycle of 100 jobs, if each job
 and the resource that it holds are on different hosts. test/costs.sh has these runs.
 
+With 50 accounts in place of 200, and no outage, those 2,000 jobs are crowded. Reruns get all of the
+work done, but at a price, and need `--until 10h`:
+
+| `rerun:` | Finished | Aborts | Most reruns of one job | Messages | Simulated time | Real time |
+|-|-|-|-|-|-|-|
+| no line | 715 | 1,285 | 0 | 4.4 million | 7 minutes | 2s |
+| `after 50ms` | 2,000 | 82,333 | 144 | 391 million | 6.8 hours | 130s |
+| `after 50ms, double up to 1m` | 2,000 | 48,341 | 54 | 219 million | 4 hours | 70s |
+| `after 1s, double up to 1h` | 2,000 | 14,992 | 12 | 72 million | 1.8 hours | 20s |
+
+So an abort costs about 4,700 messages either way, and doubling helps by making fewer of them, the
+more so if the pauses can grow long enough to thin the crowd. The costliest run takes 110 MB of memory,
+and prints 26 MB. `PROGRAM=tmp/main slow/crowded.sh` repeats the three that have reruns.
+
 ## How sure is it?
 
 **Proved of the whole system,** for any number of hosts and jobs, whatever is lost, delayed, repeated
-or reordered, and whenever hosts restart:
+or reordered, whenever hosts restart, and however often jobs are run again:
 - A job is aborted only if, at that moment, it's on a cycle and is the youngest job there. So a job
   that's only queued behind a cycle is spared.
 - A cycle never loses more than one job. It stays whole until its youngest is aborted, and that ends it.
@@ -118,6 +146,14 @@ of its launch (safety/overlap.stet), and that such a cycle can't have come apart
   truly, and sends a recall only when that wait's release or word of its end arrives.
 - At each retry it drops the probes that it relays for such waits, and asks about the others unless
   it has an answer on record.
+- An abort gives up, for good, every request that the job has made so far. A grant, a probe or any
+  other message that reaches the job's host about such a request changes no job's locks and aborts
+  nobody. A probe that only passed through an earlier run is covered by the whole system's claims.
+- An abort is final just if the job has no rerun left. Otherwise the job keeps its age, uses one of
+  its limit, and has a timer set for its pause. The next pause is twice as long, or the longest if
+  that's shorter.
+- A job in its pause holds nothing and waits for no lock, and only that timer ends the pause. A
+  restart sets the timer again in full, and uses up none of the limit.
 - A lock's queue is in order of arrival, and only its holder's release takes the lock from the holder.
   A release always takes its request out of the queue, and a request that the lock has already heard
   of or released is never queued again.
@@ -126,11 +162,12 @@ It's also proved that a script's jobs are listed by their start, which gives the
 compiler checks that the script reader, the simulator and the report use no real clock, fresh random
 numbers or other input, so that a seed repeats its run.
 
-**Where the proofs stop.** They don't say that a cycle is ever found, that a job ever gets its lock,
-that a probe ever dies out, or that the program never panics. They take a crash to be what
-`Host.restart` makes of it, so jobs, locks and the clock survive. A cycle only counts if one job on it
-is younger than all the others, so they rely on the simulator to give each job a different age. They
-end at the actions that hosts return, and don't cover what the simulator prints about them.
+**Where the proofs stop.** They don't say that a cycle is ever found, that a job ever gets its lock
+or finishes, that a probe ever dies out, or that the program never panics. They take a crash to be
+what `Host.restart` makes of it, so jobs, locks and the clock survive. A cycle only counts if one
+job on it is younger than all the others, so they rely on the simulator to give each job a different
+age. They end at the actions that hosts return, and don't cover what the simulator prints about
+them.
 
 **Checked on every run:** a host panics if it's given another host's message or job, or a job that
 it has already started, which the proofs rely on. And an observer, which shares no rule with the
@@ -140,9 +177,13 @@ cycles in the report.
 **Only tested:**
 - That every cycle is broken in the end, and every job ends: on 10,000 random workloads against a
   hostile network, and 2,000 random scripts in the simulator.
+- That with no limit, a job that's run again finishes in the end: on 5,000 random workloads, in which
+  any message may turn up again in a later run.
+- That each job gets the pauses and the limit that its `rerun` line gives, on 2,000 random scripts.
 - That an ended wait's probes die out within 30 retries once the network behaves, on 2,000 random
-  workloads, and that a live wait's probes keep their progress under heavy loss.
-- That a job takes the steps that its script gives, in order.
+  workloads, with reruns and without, and that a live wait's probes keep their progress under
+  heavy loss.
+- That a job takes the steps that its script gives, in order, and from the first on each run.
 - That of two jobs that start together, the one on the later line is younger.
 - The rest of the script reader, the simulator's faults and timers, the observer and the report, with
   up to 100,000 jobs.
