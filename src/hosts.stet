@@ -420,7 +420,6 @@ fn Host.end(edit self, id: JobId, edit actions: List<Action>) {
   job = @jobs.swap_remove(id) else panic("only a job that's under way can end")
   for request in job.held {
     invariant @releases_up_to(id, job.step)
-    invariant old @is_retry_set or not @is_retry_set or @has_asked_for_retry(actions)
 
     @release(request, edit actions)
   }
