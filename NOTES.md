@@ -1,11 +1,13 @@
 # Notes
 
 ## Open questions
-None.
+- What should a cycle lose if every job on it is protected? The ticket that added `protect` doesn't
+  say. Sparing them all would break rule 1, so for now it loses its youngest, in the usual words.
 
 ## Rules that must always hold
 1. Every real cycle is broken, once its hosts are up and some of their messages get through.
-2. A cycle loses exactly one job, its youngest, however many hosts discover it at once.
+2. A cycle loses exactly one job, however many hosts discover it at once: its youngest unprotected
+   job, or its youngest if all are protected.
 3. A probe from a wait that has ended never aborts the job, even if it's waiting again.
 4. A job that isn't on a cycle is never aborted, even if it's queued behind one.
 5. Two jobs never hold the same resource, whatever is lost, repeated, reordered or crashed.
@@ -18,6 +20,9 @@ None.
     run a lock, takes one from it, or gets any job aborted.
 11. With no limit, a job that's run again finishes in the end, once the hosts are up and some
     messages get through.
+12. A protected job is never aborted in place of an unprotected one, whatever is lost, delayed,
+    repeated or crashed.
+13. Protection moves no job ahead in a lock's queue, in the order of starts or in the report.
 
 All of these hold across a job's runs.
 
@@ -37,6 +42,7 @@ All of these hold across a job's runs.
   earlier one. A crash starts the same pause again in full, and uses up none of the limit.
 - Twice 0ms is 0ms, so after `after 0ms`, `double up to` lengthens no pause.
 - A `limit` is written in digits alone, with no sign or point.
+- A `protect` line is refused if even a bare colon follows the name.
 - Aborts are reported in order of time, and then from the oldest job.
 - A job that's due while its host is down starts at the restart, and keeps the age that its `at` gives.
 - Crashes of one host that overlap or touch are one outage.
