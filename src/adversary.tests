@@ -35,9 +35,15 @@ fn is_picked_on(message: Message, youngest: Size) -> Bool {
   }
 }
 
-fn after_adversary(edit rng: Rng, job_count: Size, moves: Size, rerun: Rerun?) -> Cluster {
+fn after_adversary(
+  edit rng: Rng,
+  job_count: Size,
+  moves: Size,
+  rerun: Rerun?,
+  protected_jobs: [Size],
+) -> Cluster {
   resource_count = rng.between(2, 7)
-  var cluster = Cluster(), kept_back = List<Envelope>()
+  var cluster = Cluster(protected_jobs), kept_back = List<Envelope>()
   for host in 0..host_count { cluster.advance_clock(host, rng.below(500)) }
   for number in 0..job_count {
     cluster.start(number, random_steps(edit rng, resource_count), rerun)
@@ -69,9 +75,9 @@ fn after_adversary(edit rng: Rng, job_count: Size, moves: Size, rerun: Rerun?) -
 }
 
 // Returns how many aborts there were. If jobs are run again, it has to be without a limit.
-fn run_against_adversary(edit rng: Rng, rerun: Rerun? = none) -> Size {
+fn run_against_adversary(edit rng: Rng, rerun: Rerun? = none, protected_jobs: [Size] = []) -> Size {
   job_count = rng.between(2, 7)
-  var cluster = after_adversary(edit rng, job_count, 1500, rerun)
+  var cluster = after_adversary(edit rng, job_count, 1500, rerun, protected_jobs)
 
   // Once the network behaves, every job has to end, and the hosts have to fall quiet.
   for _ in 0..1000 {
@@ -114,12 +120,29 @@ test "the same holds over many fixed runs, which have plenty of reruns" {
   expect aborted > 5000
 }
 
+test "whichever jobs are protected, each abort is fair and every job ends" {
+  set_time_limit(120s)
+  rerun: Rerun? = each(none, always_rerun)
+  var rng = random.new(1), aborted = 0
+  for _ in 0..3000 {
+    var protected_jobs = List<Size>()
+    for number in 0..7 {
+      if rng.chance(0.5) { protected_jobs.push(number) }
+    }
+
+    aborted += run_against_adversary(edit rng, rerun, protected_jobs)
+  }
+
+  expect aborted > 1500
+}
+
 test "whatever the network did, an ended wait's probes die out once it behaves" {
   set_time_limit(120s)
   rerun: Rerun? = each(none, always_rerun)
+  protected_jobs: List<Size> = each([], [1, 4, 5])
   var rng = random.new(1)
   for _ in 0..2000 {
-    var cluster = after_adversary(edit rng, 7, rng.below(1000), rerun)
+    var cluster = after_adversary(edit rng, 7, rng.below(1000), rerun, protected_jobs)
     expect cluster.outlived_waits() == []
   }
 }

@@ -9,6 +9,7 @@ pub const host_count = 3
 
 // Jobs and resources are dealt out to the hosts in turn. A job is older than those that follow it.
 pub fn job(number: Size) -> JobId { JobId { number, host: number % host_count } }
+pub fn protected(number: Size) -> JobId { JobId { ..job(number), is_protected: true } }
 pub fn resource(number: Size) -> ResourceId { ResourceId { number, host: number % host_count } }
 
 pub fn lock(number: Size) -> Step { :lock(resource(number)) }
@@ -18,13 +19,18 @@ pub const always_rerun = Rerun { pause: 1s, longest_pause: 1s }
 
 pub data Cluster {
   hosts: List<Host>,
+  protected_jobs: List<Size>,
   in_flight: List<Envelope> = [],
   timers: List<(HostId, Timer)> = [],
   events: List<(JobId, Event)> = [],
 }
 
-pub fn Cluster.new() -> Cluster {
-  Cluster { hosts: List.filled_by(host_count, id => Host(id, 1s)) }
+pub fn Cluster.new(protected_jobs: [Size] = []) -> Cluster {
+  Cluster { hosts: List.filled_by(host_count, id => Host(id, 1s)), protected_jobs }
+}
+
+fn Cluster.id(self, number: Size) -> JobId {
+  if @protected_jobs.has(number) { protected(number) } else { job(number) }
 }
 
 fn Cluster.give(edit self, host: HostId, input: Input) {
@@ -38,7 +44,7 @@ fn Cluster.give(edit self, host: HostId, input: Input) {
 }
 
 pub fn Cluster.start(edit self, number: Size, steps: List<Step>, rerun: Rerun? = none) {
-  @give(job(number).host, :start(job(number), steps, rerun))
+  @give(job(number).host, :start(@id(number), steps, rerun))
 }
 
 pub fn Cluster.deliver(edit self, envelope: Envelope) {
@@ -64,11 +70,11 @@ pub fn Cluster.fire(edit self, at: Size) {
 }
 
 pub fn Cluster.finish_work(edit self, number: Size) {
-  @fire(@timers.find((job(number).host, :work_done(job(number)))) else panic("it isn't working"))
+  @fire(@timers.find((job(number).host, :work_done(@id(number)))) else panic("it isn't working"))
 }
 
 pub fn Cluster.finish_pause(edit self, number: Size) {
-  @fire(@timers.find((job(number).host, :pause_done(job(number)))) else panic("it isn't pausing"))
+  @fire(@timers.find((job(number).host, :pause_done(@id(number)))) else panic("it isn't pausing"))
 }
 
 // Fires the retry timer of each host that has set one.
@@ -92,7 +98,7 @@ pub fn Cluster.advance_clock(edit self, host: HostId, ticks: Size) {
 }
 
 pub fn Cluster.history(self, number: Size) -> List<Event> {
-  @events.filter_map(((id, event)) => if id == job(number) { event } else { none })
+  @events.filter_map(((id, event)) => if id == @id(number) { event } else { none })
 }
 
 // Probes that are stale or passing through may turn up after any event, and don't affect the job.

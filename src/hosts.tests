@@ -94,6 +94,29 @@ test "a cycle loses just its youngest job, though every member probes at once" {
   expect members.count(number => cluster.latest(number) == :finished) == members.size - 1
 }
 
+test "a cycle loses its youngest unprotected job, or its youngest if all are protected" {
+  members: List<Size> = each([0, 1], [0, 3], [0, 1, 2], [2, 1, 0], [4, 0, 5, 2, 3, 1])
+  var protected_jobs = List<Size>(), others = List<Size>()
+  for number in members {
+    if each(true, false) { protected_jobs.push(number) } else { others.push(number) }
+  }
+
+  var cluster = Cluster(protected_jobs)
+  cluster.form_cycle(members)
+  cluster.let_probes_run()
+  expect cluster.aborted() is [victim] and victim == (others.max() else members.max())
+  expect members.count(number => cluster.latest(number) == :finished) == members.size - 1
+}
+
+test "an unprotected job that's queued behind a cycle of protected jobs is spared" {
+  var cluster = Cluster(protected_jobs: [0, 1])
+  cluster.form_cycle([0, 1])
+  cluster.start(2, [lock(2), lock(0)])
+  cluster.settle()
+  cluster.let_probes_run()
+  expect cluster.aborted() == [1] and cluster.latest(2) == :finished
+}
+
 test "a job sends no probe while it holds no lock, and does once it waits with one" {
   var cluster = Cluster()
   cluster.start(0, [lock(0), lock(1), work, unlock(1), lock(1)])

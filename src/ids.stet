@@ -3,8 +3,9 @@
 
 pub type HostId = Size
 
-// Jobs are numbered in the order in which they're due to start.
-pub data JobId { number: Size, host: HostId }
+// Jobs are numbered in the order in which they're due to start. An id has all that decides a
+// cycle's victim, so hosts can't disagree about a job, whatever they've missed or forgotten.
+pub data JobId { number: Size, host: HostId, is_protected: Bool = false }
 
 pub data ResourceId { number: Size, host: HostId }
 

@@ -7,10 +7,11 @@ import ./ids { JobId, ResourceId }
 // A job waits for a resource, which another job may hold.
 pub data Edge { waiter: JobId, resource: ResourceId, holder: JobId? }
 
-pub table Rule   | breach: Str {
-  one_holder     | "locked a resource that another job holds"
-  abort_on_cycle | "was aborted while it wasn't on a cycle"
-  abort_youngest | "was aborted though a younger job was on its cycle"
+pub table Rule    | breach: Str {
+  one_holder      | "locked a resource that another job holds"
+  abort_on_cycle  | "was aborted while it wasn't on a cycle"
+  abort_youngest  | "was aborted though a younger job was on its cycle"
+  spare_protected | "was aborted though it's protected and a job on its cycle isn't"
 }
 
 pub data Violation { job: JobId, rule: Rule }
@@ -42,7 +43,12 @@ pub fn Observer.see(edit self, job: JobId, event: Event) {
     :finished => @remove(job)
     :aborted => {
       cycle = @cycle_through(job) else fail Violation { job, rule: :abort_on_cycle }
-      if cycle.any(edge => edge.waiter.number > job.number) {
+      if job.is_protected and cycle.any(edge => not edge.waiter.is_protected) {
+        fail Violation { job, rule: :spare_protected }
+      }
+
+      peers = cycle.filter(edge => edge.waiter.is_protected == job.is_protected)
+      if peers.any(edge => edge.waiter.number > job.number) {
         fail Violation { job, rule: :abort_youngest }
       }
 

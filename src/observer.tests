@@ -1,11 +1,12 @@
-import ./cluster { job, resource }
+import ./cluster { job, protected, resource }
 
 // Job n holds resource n, and waits for the resource at place n in the list, if there is one.
-fn watching(wanted: [Size?]) -> Observer {
+fn watching(wanted: [Size?], protected_jobs: [Size] = []) -> Observer {
   var observer = Observer()
   for number, wish in wanted {
-    observer.see(job(number), :locked(resource(number)))
-    if wish is some(other) { observer.see(job(number), :waiting(resource(other))) }
+    id = if protected_jobs.has(number) { protected(number) } else { job(number) }
+    observer.see(id, :locked(resource(number)))
+    if wish is some(other) { observer.see(id, :waiting(resource(other))) }
   }
 
   observer
@@ -38,6 +39,23 @@ test "a younger job is noticed wherever it is on the cycle" {
   wanted: List<Size?> = each([1, 2, 3, 0], [3, 0, 1, 2], [1, 3, 0, 2], [2, 3, 1, 0])
   var observer = watching(wanted)
   expect observer.see(job(2), :aborted) fails Violation { rule: :abort_youngest, .. }
+}
+
+test "aborting a protected job is caught if any job on its cycle is unprotected" {
+  var observer = watching([1, 2, 0], protected_jobs: [each(0, 1), 2])
+  expect observer.see(protected(2), :aborted) fails Violation { rule: :spare_protected, .. }
+}
+
+test "when a protected job is passed over, only the youngest of the rest may be aborted" {
+  var observer = watching([1, 2, 0], protected_jobs: [2])
+  expect observer.see(job(0), :aborted) fails Violation { rule: :abort_youngest, .. }
+  expect observer.see(job(1), :aborted) succeeds
+}
+
+test "on a cycle of protected jobs, only the youngest may be aborted" {
+  var observer = watching([1, 0, 0], protected_jobs: [0, 1])
+  expect observer.see(protected(0), :aborted) fails Violation { rule: :abort_youngest, .. }
+  expect observer.see(protected(1), :aborted) succeeds
 }
 
 test "a second abort for one cycle is caught" {

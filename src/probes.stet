@@ -1,14 +1,14 @@
 // How a waiting job treats a probe.
 //
 // A probe goes from a waiting job to the job that it waits for, and on along the chain. It only
-// gets past jobs that are older than its origin, so on a cycle just the youngest job's probe comes
-// home. A probe from a job that's queued behind a cycle never does, as no chain leads back to it.
+// gets past jobs that its origin gives way to, so on a cycle just the victim's probe comes home.
+// A probe from a job that's queued behind a cycle never does, as no chain leads back to it.
 //
 // Coming home only suggests a cycle, since the probe saw each wait at a different time, and the
 // first may have ended before the last began. Logical clocks settle it. A probe reaches each job
 // after the tick of its launch. If that job's wait also began no later than that tick, then all the
-// waits were under way at that one tick. That's a real cycle, and it lasts until its youngest job
-// is aborted. If some wait began later, the origin launches another probe. Its clock has passed all
+// waits were under way at that one tick. That's a real cycle, and it lasts until its victim is
+// aborted. If some wait began later, the origin launches another probe. Its clock has passed all
 // of those waits by then, so this one confirms the cycle if they're still there.
 //
 // safety/overlap.stet and safety/cycles.stet prove that a confirmed cycle is real.
@@ -30,8 +30,15 @@ pub type Verdict =
   | suspected(Probe)  // It came home unconfirmed, and this is the probe to send next.
   | confirmed
 
-// The rule that all hosts share: a cycle loses its youngest job.
-fn is_younger(job: JobId, other: JobId) -> Bool { job.number > other.number }
+// The rule that all hosts share: a cycle's victim is the job that gives way to all the others on
+// it. That's its youngest unprotected job, or its youngest if all are protected.
+pub fn gives_way(job: JobId, other: JobId) -> Bool {
+  if job.is_protected == other.is_protected {
+    job.number > other.number
+  } else {
+    other.is_protected
+  }
+}
 
 pub type Wait {
   pub readonly request: Request,
@@ -40,10 +47,10 @@ pub type Wait {
   // The latest probe passed on for each other job.
   pub readonly relayed: Map<JobId, Probe> = Map(),
 }
-  // A retry never carries an older job's probe past this wait, or hides that the wait is newer.
+  // A retry only carries probes of jobs that give way to this one, and never hides that the wait is
+  // newer.
   claim every _, probe in @relayed {
-    probe.origin.job.number > @request.job.number
-      and (probe.met_newer_wait or @began <= probe.launched)
+    gives_way(probe.origin.job, @request.job) and (probe.met_newer_wait or @began <= probe.launched)
   }
 
   claim every job, probe in @relayed { probe.origin.job == job }
@@ -56,7 +63,7 @@ pub spec fn Wait.carries(self, probe: Probe) -> Bool {
 
 // Whether a probe that comes to this wait as `arrived` may leave it as `sent`.
 pub spec fn Wait.lets_through(self, arrived: Probe, sent: Probe) -> Bool {
-  arrived.origin.job.number > @request.job.number
+  gives_way(arrived.origin.job, @request.job)
     and sent.origin == arrived.origin
     and sent.launched == arrived.launched
     and sent.met_newer_wait == (arrived.met_newer_wait or @began > arrived.launched)
@@ -95,7 +102,7 @@ pub fn Wait.forget_probes_from(edit self, ended: Set<Request>) {
 
 // Returns another job's probe as it leaves this wait, or none if it stops here.
 fn Wait.pass_on(self, probe: Probe) -> Probe? {
-  if not is_younger(probe.origin.job, @request.job) { return none }
+  if not gives_way(probe.origin.job, @request.job) { return none }
   Probe { ..probe, met_newer_wait: probe.met_newer_wait or @began > probe.launched }
 }
 
@@ -156,11 +163,11 @@ spec fn after_passing(waits: [Wait], probe: Probe) -> Probe? {
   last.pass_on(try after_passing(waits[..waits.size - 1], probe))
 }
 
-// However long a chain is, a probe gets through it just if its origin is younger than every job on
-// it, and can still confirm a cycle just if every wait on it began by the time of its launch.
-pub proof fn only_the_youngest_gets_through(waits: [Wait], probe: Probe) {
+// However long a chain is, a probe gets through it just if its origin gives way to every job on it,
+// and can still confirm a cycle just if every wait on it began by the time of its launch.
+pub proof fn only_the_victim_gets_through(waits: [Wait], probe: Probe) {
   claim (after_passing(waits, probe) is not none)
-    == every wait in waits { wait.request.job.number < probe.origin.job.number }
+    == every wait in waits { gives_way(probe.origin.job, wait.request.job) }
   claim if after_passing(waits, probe) is some(arrived) {
     arrived.origin == probe.origin
       and arrived.launched == probe.launched
