@@ -537,6 +537,210 @@ test "a crash begins a pause again, and uses up none of the limit" with scenario
   })
 }
 
+test "a protected job is passed over, even if that leaves only the oldest" with scenarios {
+  with_tool(() => {
+    input = """
+      host a: x, y
+      job old on a: lock x, work 10ms, lock y, work 30ms
+      job young on a: lock y, work 10ms, lock x, work 5ms
+      protect young
+      """
+    stdout = """
+      old was aborted at 100ms, as the youngest unprotected job on this cycle:
+        old waits for y, held by young
+        young waits for x, held by old
+
+      JOB    HOST  START  OUTCOME
+      old    a     0s     aborted at 100ms
+      young  a     0s     finished at 105ms
+
+      Jobs: 1 finished, 1 aborted, 0 unfinished
+      Messages: 0 sent, 0 lost, 0 repeated
+
+      """
+    expect run_command("-", input: input) == CommandResult { stdout }
+  })
+}
+
+test "a cycle loses its youngest unprotected job, and not one that's queued behind it"
+    with scenarios {
+  with_tool(() => {
+    input = """
+      host a: p, q, r, s, t
+      job one on a: lock p, work 10ms, lock q, work 5ms
+      job two on a at 1ms: lock q, work 10ms, lock r, work 5ms
+      job three on a at 2ms: lock r, work 10ms, lock s, work 5ms
+      job four on a at 3ms: lock s, work 10ms, lock p, work 5ms
+      protect four # month end
+      protect three
+      job behind on a at 20ms: lock t, lock p, work 5ms
+      """
+    stdout = """
+      two was aborted at 100ms, as the youngest unprotected job on this cycle:
+        two waits for r, held by three
+        three waits for s, held by four
+        four waits for p, held by one
+        one waits for q, held by two
+
+      JOB     HOST  START  OUTCOME
+      one     a     0s     finished at 105ms
+      two     a     1ms    aborted at 100ms
+      three   a     2ms    finished at 115ms
+      four    a     3ms    finished at 110ms
+      behind  a     20ms   finished at 115ms
+
+      Jobs: 4 finished, 1 aborted, 0 unfinished
+      Messages: 0 sent, 0 lost, 0 repeated
+
+      """
+    expect run_command("-", input: input) == CommandResult { stdout }
+  })
+}
+
+test "an abort only says 'unprotected' if a younger job was passed over" with scenarios {
+  with_tool(() => {
+    input = """
+      host a: x, y, p, q
+      job old2 on a: lock p, work 10ms, lock q
+      job young2 on a: lock q, work 10ms, lock p
+      job old on a: lock x, work 10ms, lock y, work 30ms
+      job young on a: lock y, work 10ms, lock x, work 5ms
+      protect old2
+      protect young
+      """
+    stdout = """
+      young2 was aborted at 100ms, as the youngest job on this cycle:
+        young2 waits for p, held by old2
+        old2 waits for q, held by young2
+
+      old was aborted at 100ms, as the youngest unprotected job on this cycle:
+        old waits for y, held by young
+        young waits for x, held by old
+
+      JOB     HOST  START  OUTCOME
+      old2    a     0s     finished at 100ms
+      young2  a     0s     aborted at 100ms
+      old     a     0s     aborted at 100ms
+      young   a     0s     finished at 105ms
+
+      Jobs: 2 finished, 2 aborted, 0 unfinished
+      Messages: 0 sent, 0 lost, 0 repeated
+
+      """
+    expect run_command("-", input: input) == CommandResult { stdout }
+  })
+}
+
+test "a job that's aborted in a protected one's place is run again" with scenarios {
+  with_tool(() => {
+    input = """
+      host a: x, y
+      job old on a: lock x, work 10ms, lock y, work 30ms
+      job young on a: lock y, work 10ms, lock x, work 5ms
+      protect young
+      rerun: after 50ms
+      """
+    stdout = """
+      old was aborted at 100ms, as the youngest unprotected job on this cycle:
+        old waits for y, held by young
+        young waits for x, held by old
+
+      JOB    HOST  START  OUTCOME
+      old    a     0s     finished at 190ms, on run 2
+      young  a     0s     finished at 105ms
+
+      Jobs: 2 finished, 0 aborted, 0 unfinished
+      Reruns: 1, at most 1 for one job
+      Messages: 0 sent, 0 lost, 0 repeated
+
+      """
+    expect run_command("-", input: input) == CommandResult { stdout }
+  })
+}
+
+test "a protected job starts in its turn, and waits its turn for a lock" with scenarios {
+  with_tool(() => {
+    input = """
+      host a: x
+      job first on a: lock x, work 10ms
+      job second on a: lock x, work 10ms
+      job third on a: lock x, work 10ms
+      protect third
+      """
+    stdout = """
+            0s  a: first starts
+            0s  a: first asks for x
+            0s  a: second starts
+            0s  a: second asks for x
+            0s  a: third starts
+            0s  a: third asks for x
+            0s  a: first locks x
+          10ms  a: first finishes
+          10ms  a: second locks x
+          20ms  a: second finishes
+          20ms  a: third locks x
+          30ms  a: third finishes
+
+      JOB     HOST  START  OUTCOME
+      first   a     0s     finished at 10ms
+      second  a     0s     finished at 20ms
+      third   a     0s     finished at 30ms
+
+      Jobs: 3 finished, 0 aborted, 0 unfinished
+      Messages: 0 sent, 0 lost, 0 repeated
+
+      """
+    expect run_command("- --trace", input: input) == CommandResult { stdout }
+  })
+}
+
+test "a protect line before its job is refused" with scenarios {
+  with_tool(() => {
+    input = """
+      host a: x
+      protect late
+      job late on a: lock x
+      """
+    stderr = "deadlock: line 2: no earlier line declares the job 'late'\n"
+    expect run_command("-", input: input) == CommandResult { exit_code: 2, stderr }
+  })
+}
+
+test "a second protect line for one job is refused" with scenarios {
+  with_tool(() => {
+    input = """
+      host a: x, y
+      job old on a: lock x, work 10ms, lock y, work 30ms
+      job young on a: lock y, work 10ms, lock x, work 5ms
+      protect young
+      rerun: after 1s
+      protect young
+      """
+    stderr = "deadlock: line 6: there's already a protect line for 'young'\n"
+    expect run_command("-", input: input) == CommandResult { exit_code: 2, stderr }
+  })
+}
+
+test "a word after a protect line's name is refused" with scenarios {
+  with_tool(() => {
+    input = """
+      host a: x, y
+      job old on a: lock x, work 10ms, lock y, work 30ms
+      job young on a: lock y, work 10ms, lock x, work 5ms
+      protect young always
+      """
+    stderr = "deadlock: line 4: expected 'protect JOB'\n"
+    expect run_command("-", input: input) == CommandResult { exit_code: 2, stderr }
+  })
+}
+
+test "a cycle of protected jobs loses its youngest, in the usual words" with scenarios {
+  with_tool(() => {
+    expect run_command("-", input: "{pair}\nprotect old\nprotect young")
+      == run_command("-", input: pair)
+  })
+}
+
 test "bad input is refused with exit code 2" with scenarios {
   with_tool(() => {
     expect run_command("x")

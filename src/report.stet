@@ -15,7 +15,9 @@ pub fn describe_outcome(workload: Workload, outcome: Outcome) -> Text uses nothi
 
 fn describe_abort(workload: Workload, abort: Abort) -> Text {
   victim = workload.job_name(abort.victim)
-  var text = "{victim} was aborted at {abort.at}, as the youngest job on this cycle:\n"
+  spares_younger = abort.cycle.any(edge => edge.waiter.number > abort.victim.number)
+  kind = if spares_younger { "unprotected job" } else { "job" }
+  var text = "{victim} was aborted at {abort.at}, as the youngest {kind} on this cycle:\n"
   for edge in abort.cycle {
     text += "  {workload.job_name(edge.waiter)} {describe_wait(workload, edge)}\n"
   }

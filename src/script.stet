@@ -79,18 +79,20 @@ fn Parser.read_line(edit self, line: Str) {
     }
     ["rerun"] => @add_rerun(none, items)
     ["rerun", job] => @add_rerun(job, items)
+    ["protect", job] if tail is none => @protect(job)
     else => fail Problem { text: "expected {expected_form(words.first() else "")}" }
   }
 }
 
 table expected_form(keyword: Str) -> Str {
-  "host"  => "'host NAME: RESOURCE, ...'"
-  "job"   => "'job NAME on HOST [at TIME]: STEP, ...'"
-  "link"  => "'link HOST to HOST [at TIME] [for TIME]: FAULT, ...'"
-  "crash" => "'crash HOST [at TIME] [for TIME]'"
-  "retry" => "'retry TIME'"
-  "rerun" => "'rerun [JOB]: ITEM, ...'"
-  else    => "host, job, network, link, crash, retry or rerun"
+  "host"    => "'host NAME: RESOURCE, ...'"
+  "job"     => "'job NAME on HOST [at TIME]: STEP, ...'"
+  "link"    => "'link HOST to HOST [at TIME] [for TIME]: FAULT, ...'"
+  "crash"   => "'crash HOST [at TIME] [for TIME]'"
+  "retry"   => "'retry TIME'"
+  "rerun"   => "'rerun [JOB]: ITEM, ...'"
+  "protect" => "'protect JOB'"
+  else      => "host, job, network, link, crash, retry, rerun or protect"
 }
 
 fn list_items(list: Str) -> List<Str> {
@@ -127,6 +129,10 @@ fn Parser.resource(self, name: Str) -> ResourceId {
   @resources.get(name) else fail Problem { text: "no earlier line declares the resource '{name}'" }
 }
 
+fn Parser.job(self, name: Str) -> Size {
+  @jobs.get(name) else fail Problem { text: "no earlier line declares the job '{name}'" }
+}
+
 fn Parser.add_job(edit self, name: Str, host: Str, start: Duration, items: [Str]) {
   check_new_name("job", name, @jobs.has(name))
   @jobs[name] = @workload.jobs.size
@@ -155,11 +161,19 @@ fn Parser.parse_steps(self, items: [Str]) -> List<Step> {
   steps
 }
 
+fn Parser.protect(edit self, name: Str) {
+  edit job = @workload.jobs[@job(name)]
+  if job.is_protected {
+    fail Problem { text: "there's already a protect line for '{name}'" }
+  }
+
+  job.is_protected = true
+}
+
 fn Parser.add_rerun(edit self, job_name: Str?, items: [Str]) {
   @workload.has_rerun_line = true
   if job_name is some(name) {
-    at = @jobs.get(name) else fail Problem { text: "no earlier line declares the job '{name}'" }
-    edit job = @workload.jobs[at]
+    edit job = @workload.jobs[@job(name)]
     if job.rerun is not none {
       fail Problem { text: "there's already a rerun line for '{name}'" }
     }

@@ -93,6 +93,14 @@ test "a rerun line is refused if it's the second of its kind, or comes before it
   expect parse("host h\nrerun j: after 1s\njob j on h") fails ScriptError { line_number: 2, .. }
 }
 
+test "a protect line marks its own job, and changes nothing else" {
+  text = "host h\njob c on h at 1s\njob a on h\njob b on h\n"
+  (name, age) = each(("a", 0), ("b", 1), ("c", 2))
+  var expected = parse(text)
+  expected.jobs[age].is_protected = true
+  expect parse("{text}protect {name}") == expected
+}
+
 test "a byte-order mark and tabs are allowed" {
   expect parse("\u{feff}host\ta:\tr") == parse("host a: r")
 }
@@ -106,6 +114,7 @@ const statements: List<Text> = [
   "crash east at 2s for 1s",
   "retry 50ms",
   "rerun j: after 1s, double up to 1m, limit 3",
+  "protect j",
 ]
 
 // The script of all those statements, with `line` in place of one of them.
@@ -210,8 +219,8 @@ fn problem_in(line: Str) -> Text {
 }
 
 test problem_in {
-  "hots c"                                  => "expected host, job, network, link, crash, retry or rerun"
-  ": r"                                     => "expected host, job, network, link, crash, retry or rerun"
+  "hots c"                                  => "expected host, job, network, link, crash, retry, rerun or protect"
+  ": r"                                     => "expected host, job, network, link, crash, retry, rerun or protect"
   "job k: lock r"                           => "expected 'job NAME on HOST [at TIME]: STEP, ...'"
   "host"                                    => "expected 'host NAME: RESOURCE, ...'"
   "link a b: loss 1%"                       => "expected 'link HOST to HOST [at TIME] [for TIME]: FAULT, ...'"
@@ -257,4 +266,12 @@ test problem_in {
   "rerun: after 1s, limit -1"               => "expected a whole number, not '-1'"
   "rerun: after 1s, limit 1.5"              => "expected a whole number, not '1.5'"
   "rerun: after -1s"                        => "expected a time in whole milliseconds, such as 20ms or 1.5s, not '-1s'"
+  "protect"                                 => "expected 'protect JOB'"
+  "protect # j"                             => "expected 'protect JOB'"
+  "protect j j"                             => "expected 'protect JOB'"
+  "protect j:"                              => "expected 'protect JOB'"
+  "protect j: always"                       => "expected 'protect JOB'"
+  "protect j,"                              => "no earlier line declares the job 'j,'"
+  "protect a"                               => "no earlier line declares the job 'a'"
+  "protect j # why: payroll"                => "no problem"
 }

@@ -10,6 +10,7 @@ pub data PlannedJob {
   start: Duration,
   steps: List<Step>,
   rerun: Rerun? = none,
+  is_protected: Bool = false,
 }
 
 pub data Crash { host: HostId, period: Period }
@@ -25,7 +26,10 @@ pub data Workload {
   has_rerun_line: Bool = false,  // Even one that covers no job.
 }
 
-pub fn Workload.job_id(self, number: Size) -> JobId { JobId { number, host: @jobs[number].host } }
+pub fn Workload.job_id(self, number: Size) -> JobId {
+  job = @jobs[number]
+  JobId { number, host: job.host, is_protected: job.is_protected }
+}
 
 pub fn Workload.job_name(self, id: JobId) -> Str { @jobs[id.number].name }
 
