@@ -31,6 +31,19 @@ test "aborts at the same time are listed from the oldest job, whichever happened
   expect lines.starts_with("b2 was aborted at 100ms") and lines.contains("a2 was aborted at 100ms")
 }
 
+test "protection reorders neither the rows nor aborts at the same time" {
+  text = """
+    host a: p, q
+    host b: r, s
+    job a1 on a: lock p, work 1ms, lock q
+    job b1 on b: lock r, work 1ms, lock s
+    job b2 on b: lock s, work 1ms, lock r
+    job a2 on a: lock q, work 1ms, lock p
+    """
+  host = each("a", "b")
+  expect report_on("{text}\nprotect {host}2\nprotect {host}1") == report_on(text)
+}
+
 test "a job whose request never arrives waits for no holder" {
   expect report_on("host a: r\nhost b\njob j on b: lock r\nnetwork: loss 100%")
     .contains("still waits for r, which no job holds")

@@ -1,4 +1,5 @@
 import random { Rng }
+import ./report
 import ./script
 import ./workloads { PlannedJob }
 
@@ -425,4 +426,69 @@ test "the same holds over many fixed scripts, which have plenty of reruns" {
   var rng = random.new(1), reruns = 0
   for _ in 0..2000 { reruns += run_random_script_with_reruns(edit rng) }
   expect reruns > 2000
+}
+
+// Returns the names of some of the script's jobs, and the script with lines that protect them.
+fn protect_at_random(edit rng: Rng, text: Str) -> (List<Text>, Text) {
+  var names = List<Text>()
+  for job in script.parse(text).jobs {
+    if rng.chance(0.5) { names.push(job.name) }
+  }
+
+  rng.shuffle(edit names)
+  (names, text + names.map(name => "protect {name}\n").join(""))
+}
+
+test "in any script, each victim is the one that the protect lines call for, and every job ends" {
+  set_time_limit(120s)
+  rerun_line = each("", "rerun: after 50ms\n")
+  var rng = random.new(1), passed_over = 0, all_protected = 0
+  for _ in 0..1000 {
+    (names, text) = protect_at_random(edit rng, random_script(edit rng) + rerun_line)
+    workload = script.parse(text)
+    outcome = outcome_of(text, u64(rng.below(1000)))
+    expect outcome.fates.all(fate => fate.has_ended())
+    expect rerun_line == "" or aborted_in(outcome) == []
+
+    for abort in outcome.aborts {
+      members = abort.cycle.map(edge => edge.waiter.number)
+      unprotected = members.filter(number => not names.has(workload.jobs[number].name))
+      expect abort.victim.number == (unprotected.max() else members.max())
+      if abort.victim.number != members.max() { passed_over += 1 }
+      if unprotected.is_empty() { all_protected += 1 }
+    }
+  }
+
+  expect passed_over > 100 and all_protected > 100
+}
+
+// The trace without the probes.
+fn trace_before(end: Duration, text: Str) -> Text {
+  workload = script.parse(text)
+  var lines = ""
+  for (at, happening) in happenings_in(text) {
+    if at >= end { break }
+    if happening is :job(_, :relayed_probe(_) | :suspected_cycle | :ignored_stale_probe) {
+      continue
+    }
+
+    lines += report.trace_line(workload, at, happening)
+  }
+
+  lines
+}
+
+test "until a job is aborted, protection changes no start and no lock's turn" {
+  set_time_limit(120s)
+  var rng = random.new(1)
+  for _ in 0..1000 {
+    // Protection changes how far probes go, so random faults would fall on other messages.
+    text = random_script(edit rng) + "network: loss 0%, repeat 0%, delay 5ms\n"
+    (_, with_protection) = protect_at_random(edit rng, text)
+
+    // Another victim may find the cycle sooner or later, by its own host's retries.
+    aborts = outcome_of(text).aborts + outcome_of(with_protection).aborts
+    end = aborts.map(abort => abort.at).min() else 1h
+    expect trace_before(end, with_protection) == trace_before(end, text)
+  }
 }

@@ -18,6 +18,11 @@ ring 1000 1 | "$PROGRAM" - > out
 grep -q '^j999 was aborted' out
 grep -qx 'Jobs: 999 finished, 1 aborted, 0 unfinished' out
 
+# Only the oldest job is unprotected.
+{ ring 1000 1; awk 'BEGIN { for (j = 1; j < 1000; j++) printf "protect j%d\n", j }'; } | "$PROGRAM" - > out
+grep -q '^j0 was aborted' out
+grep -qx 'Jobs: 999 finished, 1 aborted, 0 unfinished' out
+
 # The costliest shape: each job waits for an older one, so every probe travels as far as it can.
 ring 300 -1 | "$PROGRAM" - > out
 grep -q '^j299 was aborted' out
@@ -43,3 +48,10 @@ awk 'BEGIN { for (j = 0; j < 100000; j++) printf "rerun j%d: after 5s, limit 1\n
 "$PROGRAM" pairs > out
 grep -qx 'Jobs: 100000 finished, 0 aborted, 0 unfinished' out
 grep -qx 'Reruns: 50000, at most 1 for one job' out
+
+# The same, with the younger job of each pair protected, and in every other pair the older one too.
+awk 'BEGIN { for (j = 0; j < 100000; j++) if (j % 4) printf "protect j%d\n", j }' >> pairs
+"$PROGRAM" pairs > out
+grep -qx 'Jobs: 100000 finished, 0 aborted, 0 unfinished' out
+awk '/ was aborted / { aborts++; if (substr($1, 2) % 4 != (/ unprotected / ? 0 : 3)) wrong++ }
+  END { exit aborts != 50000 || wrong }' out
