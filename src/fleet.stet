@@ -8,7 +8,7 @@ import ./ids { HostId, JobId }
 import ./messages { Envelope }
 import ./safety/cycles { confirmed_job_is_on_cycle, cycle_survives_turn }
 import ./safety/exclusion { locks_exclude }
-import ./safety/graph { Chain, is_cycle, is_youngest_on_a_cycle, no_resource_is_shared }
+import ./safety/graph { Chain, is_cycle, is_victim_of_a_cycle, no_resource_is_shared }
 import ./safety/history { History, Turn, begin_history, end_of_time, look_at, record_turn }
 
 pub type Fleet { pub readonly hosts: List<Host>, history: ProofOnly<History> }
@@ -31,12 +31,12 @@ pub spec fn Fleet.has_sent(self, envelope: Envelope) -> Bool { @history.has_sent
 pub fn Fleet.give(edit self, id: HostId, input: Input) -> List<Action> {
   proved require if input is :receive(envelope) { @has_sent(envelope) }
 
-  // A job is aborted only if it's the youngest on a cycle that's really there at that moment.
+  // A job is aborted only if it's the victim of a cycle that's really there at that moment.
   claim every job: JobId {
-    if result.has(:report(job, :aborted)) { is_youngest_on_a_cycle(old @hosts, job) }
+    if result.has(:report(job, :aborted)) { is_victim_of_a_cycle(old @hosts, job) }
   }
 
-  // A cycle loses exactly one job, its youngest. No other is aborted, and nothing else ends it.
+  // A cycle loses exactly one job, its victim. No other is aborted, and nothing else ends it.
   claim every cycle: Chain {
     if is_cycle(old @hosts, cycle) {
       every i in 1..cycle.waits.size { not result.has(:report(cycle.waits[i].job, :aborted)) }
@@ -53,7 +53,7 @@ pub fn Fleet.give(edit self, id: HostId, input: Input) -> List<Action> {
   actions = @hosts[id].handle(input)
   spec turn = Turn { input, actions, after: @hosts[id] }
   prove every job: JobId {
-    if actions.has(:report(job, :aborted)) { is_youngest_on_a_cycle(old @hosts, job) }
+    if actions.has(:report(job, :aborted)) { is_victim_of_a_cycle(old @hosts, job) }
   } by {
     if input is :receive(envelope) {
       confirmed_job_is_on_cycle(@history, end_of_time, job, envelope)

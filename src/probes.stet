@@ -30,9 +30,17 @@ pub type Verdict =
   | suspected(Probe)  // It came home unconfirmed, and this is the probe to send next.
   | confirmed
 
+// The order in which a cycle's jobs are chosen, as the claims put it.
+pub spec fn is_aborted_before(job: JobId, other: JobId) -> Bool {
+  (other.is_protected and not job.is_protected)
+    or (job.number > other.number and (other.is_protected or not job.is_protected))
+}
+
 // The rule that all hosts share: a cycle's victim is the job that gives way to all the others on
 // it. That's its youngest unprotected job, or its youngest if all are protected.
-pub fn gives_way(job: JobId, other: JobId) -> Bool {
+fn gives_way(job: JobId, other: JobId) -> Bool {
+  claim result == is_aborted_before(job, other)
+
   if job.is_protected == other.is_protected {
     job.number > other.number
   } else {
@@ -50,7 +58,8 @@ pub type Wait {
   // A retry only carries probes of jobs that give way to this one, and never hides that the wait is
   // newer.
   claim every _, probe in @relayed {
-    gives_way(probe.origin.job, @request.job) and (probe.met_newer_wait or @began <= probe.launched)
+    is_aborted_before(probe.origin.job, @request.job)
+      and (probe.met_newer_wait or @began <= probe.launched)
   }
 
   claim every job, probe in @relayed { probe.origin.job == job }
@@ -63,7 +72,7 @@ pub spec fn Wait.carries(self, probe: Probe) -> Bool {
 
 // Whether a probe that comes to this wait as `arrived` may leave it as `sent`.
 pub spec fn Wait.lets_through(self, arrived: Probe, sent: Probe) -> Bool {
-  gives_way(arrived.origin.job, @request.job)
+  is_aborted_before(arrived.origin.job, @request.job)
     and sent.origin == arrived.origin
     and sent.launched == arrived.launched
     and sent.met_newer_wait == (arrived.met_newer_wait or @began > arrived.launched)
@@ -167,7 +176,7 @@ spec fn after_passing(waits: [Wait], probe: Probe) -> Probe? {
 // and can still confirm a cycle just if every wait on it began by the time of its launch.
 pub proof fn only_the_victim_gets_through(waits: [Wait], probe: Probe) {
   claim (after_passing(waits, probe) is not none)
-    == every wait in waits { gives_way(probe.origin.job, wait.request.job) }
+    == every wait in waits { is_aborted_before(probe.origin.job, wait.request.job) }
   claim if after_passing(waits, probe) is some(arrived) {
     arrived.origin == probe.origin
       and arrived.launched == probe.launched

@@ -1,13 +1,13 @@
 // Why a cycle that was whole at some tick is still whole when its probe comes home. No job on it
-// can be granted its lock, as the next one holds that. And none but the youngest can be aborted, as
-// it would have to be the youngest on a cycle of its own, and a job is on only one.
+// can be granted its lock, as the next one holds that. And none but the victim can be aborted, as
+// it would have to be the victim of a cycle of its own, and a job is on only one.
 import ../hosts { Host }
 import ../ids { JobId, ResourceId }
 import ../messages { Envelope }
-import ../probes { Tick }
+import ../probes { Tick, is_aborted_before }
 import ./exclusion { locks_exclude, no_grant_while_held }
 import ./graph {
-  Chain, holds, is_cycle, is_waiting, is_youngest_on_a_cycle, no_resource_is_shared, wait_of,
+  Chain, holds, is_cycle, is_waiting, is_victim_of_a_cycle, no_resource_is_shared, wait_of,
 }
 import ./history { History, Turn, end_of_time, look_at }
 import ./overlap { confirmed_waits_overlapped, has_waited_since }
@@ -16,12 +16,12 @@ spec fn is_still_waiting(before: [Host], after: [Host], id: JobId) -> Bool {
   id.host < min(before.size, after.size) and after[id.host].is_still_waiting(before[id.host], id)
 }
 
-// If two cycles share a wait, following them from there leads both to the first one's youngest job.
+// If two cycles share a wait, following them from there leads both to the first one's victim.
 proof fn cycles_run_together(hosts: [Host], one: Chain, i: Int, other: Chain, j: Int) {
   require no_resource_is_shared(hosts), is_cycle(hosts, one), is_cycle(hosts, other)
   require 0 <= i < one.waits.size, 0 <= j < other.waits.size, one.waits[i] == other.waits[j]
   decreases one.waits.size - i
-  claim one.waits[0].job.number <= other.waits[0].job.number
+  claim not is_aborted_before(one.waits[0].job, other.waits[0].job)
 
   next = if j + 1 < other.waits.size { j + 1 } else { 0 }
 
@@ -30,7 +30,7 @@ proof fn cycles_run_together(hosts: [Host], one: Chain, i: Int, other: Chain, j:
   if i + 1 < one.waits.size { cycles_run_together(hosts, one, i + 1, other, next) }
 }
 
-// No message that has been sent can end a wait on a cycle, except by aborting the youngest job.
+// No message that has been sent can end a wait on a cycle, except by aborting its victim.
 proof fn cycle_holds_fast(history: History, tick: Tick, cycle: Chain, at: Int, envelope: Envelope) {
   spec hosts = history.at(tick)
   spec request = cycle.waits[at]
@@ -62,7 +62,7 @@ proof fn cycle_is_kept(before: [Host], after: [Host], cycle: Chain) {
   claim is_cycle(after, cycle)
 }
 
-// A cycle lasts for as long as its youngest job's wait does.
+// A cycle lasts for as long as its victim's wait does.
 proof fn cycle_lasts(history: History, cycle: Chain, from: Tick, to: Tick) {
   require history.is_possible(), from <= to, is_cycle(history.at(from), cycle)
   require wait_of(history.at(to), cycle.waits[0].job) is some(wait) and wait.began <= from
@@ -88,7 +88,7 @@ proof fn cycle_lasts(history: History, cycle: Chain, from: Tick, to: Tick) {
   }
 }
 
-// When a probe confirms a job's wait, the job is the youngest on a cycle that's whole at that tick.
+// When a probe confirms a job's wait, the job is the victim of a cycle that's whole at that tick.
 pub proof fn confirmed_job_is_on_cycle(
   history: History,
   tick: Tick,
@@ -101,7 +101,7 @@ pub proof fn confirmed_job_is_on_cycle(
   require hosts[id.host].is_confirmed_by(id, :receive(envelope))
   decreases (tick, 1)
 
-  claim is_youngest_on_a_cycle(hosts, id)
+  claim is_victim_of_a_cycle(hosts, id)
 
   if envelope.message is :probe_holder(_, probe) {
     confirmed_waits_overlapped(history, id, envelope, probe, tick)
@@ -116,7 +116,7 @@ pub proof fn confirmed_job_is_on_cycle(
   }
 }
 
-// The same in real time: the next turn leaves a cycle whole, unless it confirms the youngest job.
+// The same in real time: the next turn leaves a cycle whole, unless it confirms the victim.
 pub proof fn cycle_survives_turn(
   history: History,
   before: [Host],

@@ -1,7 +1,7 @@
 // Who waits for whom, as someone would see it who could look at every host at once.
 import ../hosts { Host }
 import ../ids { JobId, Request, ResourceId }
-import ../probes { Wait }
+import ../probes { Wait, is_aborted_before }
 
 pub spec fn wait_of(hosts: [Host], id: JobId) -> Wait? {
   if id.host < hosts.size { hosts[id.host].wait_of(id) } else { none }
@@ -28,14 +28,14 @@ pub spec fn no_resource_is_shared(hosts: [Host]) -> Bool {
 // Some jobs' waits, in order. A proof's list, unlike a List, can be of any length.
 pub spec data Chain { waits: List<Request> }
 
-// Each job is waiting, the next one holds what it waits for, and the first is the youngest.
+// Each job is waiting, the next one holds what it waits for, and the first would be the victim.
 pub spec fn is_chain(hosts: [Host], chain: Chain) -> Bool {
   waits = chain.waits
   waits.size > 0
     and every i in 0..waits.size { is_waiting(hosts, waits[i]) }
     and every i in 1..waits.size {
       holds(hosts, waits[i].job, waits[i - 1].resource)
-        and waits[i].job.number < waits[0].job.number
+        and is_aborted_before(waits[0].job, waits[i].job)
     }
 }
 
@@ -49,6 +49,6 @@ pub spec fn is_cycle(hosts: [Host], cycle: Chain) -> Bool {
     and holds(hosts, cycle.waits[0].job, cycle.waits[cycle.waits.size - 1].resource)
 }
 
-pub spec fn is_youngest_on_a_cycle(hosts: [Host], id: JobId) -> Bool {
+pub spec fn is_victim_of_a_cycle(hosts: [Host], id: JobId) -> Bool {
   any cycle: Chain { is_cycle(hosts, cycle) and cycle.waits[0].job == id }
 }

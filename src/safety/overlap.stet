@@ -2,7 +2,7 @@
 // tick of its launch.
 import ../ids { JobId, Request, ResourceId }
 import ../messages { Envelope }
-import ../probes { Probe, Tick }
+import ../probes { Probe, Tick, is_aborted_before }
 import ./graph { Chain, holds, is_chain, is_cycle, is_waiting, wait_of }
 import ./history { History, look_at }
 
@@ -30,7 +30,7 @@ pub proof fn has_waited_since(history: History, id: JobId, from: Tick, to: Tick)
 proof fn chain_grows(history: History, probe: Probe, via: ResourceId, next: Request) {
   spec hosts = history.at(probe.launched)
 
-  require was_chained(history, probe, via), next.job.number < probe.origin.job.number
+  require was_chained(history, probe, via), is_aborted_before(probe.origin.job, next.job)
   require holds(hosts, next.job, via), is_waiting(hosts, next)
 
   claim was_chained(history, probe, next.resource)
