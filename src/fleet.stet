@@ -6,9 +6,11 @@
 import ./hosts { Action, Host, Input }
 import ./ids { HostId, JobId }
 import ./messages { Envelope }
-import ./safety/cycles { confirmed_job_is_on_cycle, cycle_survives_turn }
+import ./safety/cycles {
+  confirmed_job_is_on_cycle, cycle_survives_turn, victim_is_protected_only_if_all_are,
+}
 import ./safety/exclusion { locks_exclude }
-import ./safety/graph { Chain, is_cycle, is_victim_of_a_cycle, no_resource_is_shared }
+import ./safety/graph { Chain, is_cycle, is_ring, is_victim_of_a_cycle, no_resource_is_shared }
 import ./safety/history { History, Turn, begin_history, end_of_time, look_at, record_turn }
 
 pub type Fleet { pub readonly hosts: List<Host>, history: ProofOnly<History> }
@@ -42,6 +44,19 @@ pub fn Fleet.give(edit self, id: HostId, input: Input) -> List<Action> {
       every i in 1..cycle.waits.size { not result.has(:report(cycle.waits[i].job, :aborted)) }
         and is_cycle(@hosts, cycle) == not result.has(:report(cycle.waits[0].job, :aborted))
     }
+  }
+
+  // A protected job is never aborted where aborting an unprotected one would have done.
+  claim every ring: Chain {
+    every i in 0..ring.waits.size {
+      if is_ring(old @hosts, ring)
+          and ring.waits[0].job.is_protected
+          and not ring.waits[i].job.is_protected {
+        not result.has(:report(ring.waits[0].job, :aborted))
+      }
+    }
+  } by {
+    victim_is_protected_only_if_all_are(old @hosts, ring, i)
   }
 
   // `has_sent` means just what it says.

@@ -41,6 +41,10 @@ pub spec fn is_aborted_before(job: JobId, other: JobId) -> Bool {
 fn gives_way(job: JobId, other: JobId) -> Bool {
   claim result == is_aborted_before(job, other)
 
+  // Of two jobs, exactly one gives way, even if both are protected. Otherwise their cycle would
+  // lose both, or never be broken.
+  claim if job.number != other.number { result != is_aborted_before(other, job) }
+
   if job.is_protected == other.is_protected {
     job.number > other.number
   } else {

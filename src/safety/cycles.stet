@@ -7,7 +7,7 @@ import ../messages { Envelope }
 import ../probes { Tick, is_aborted_before }
 import ./exclusion { locks_exclude, no_grant_while_held }
 import ./graph {
-  Chain, holds, is_cycle, is_waiting, is_victim_of_a_cycle, no_resource_is_shared, wait_of,
+  Chain, holds, is_cycle, is_ring, is_waiting, is_victim_of_a_cycle, no_resource_is_shared, wait_of,
 }
 import ./history { History, Turn, end_of_time, look_at }
 import ./overlap { confirmed_waits_overlapped, has_waited_since }
@@ -28,6 +28,39 @@ proof fn cycles_run_together(hosts: [Host], one: Chain, i: Int, other: Chain, j:
   // Only one job holds what the shared wait is for, so that job comes next on both.
   prove one.waits[if i + 1 < one.waits.size { i + 1 } else { 0 }].job == other.waits[next].job
   if i + 1 < one.waits.size { cycles_run_together(hosts, one, i + 1, other, next) }
+}
+
+// A ring that starts at a cycle's victim never leaves that cycle.
+proof fn ring_stays_on_cycle(hosts: [Host], cycle: Chain, ring: Chain, at: Int) {
+  require no_resource_is_shared(hosts), is_cycle(hosts, cycle), is_ring(hosts, ring)
+  require ring.waits[0].job == cycle.waits[0].job, 0 <= at < ring.waits.size
+  decreases at
+  claim any i in 0..cycle.waits.size { cycle.waits[i] == ring.waits[at] }
+
+  if at == 0 {
+    prove cycle.waits[0] == ring.waits[0]
+  } else {
+    ring_stays_on_cycle(hosts, cycle, ring, at - 1)
+    prove every i in 0..cycle.waits.size {
+      if cycle.waits[i] == ring.waits[at - 1] {
+        cycle.waits[if i + 1 < cycle.waits.size { i + 1 } else { 0 }].job == ring.waits[at].job
+      }
+    }
+  }
+}
+
+pub proof fn victim_is_protected_only_if_all_are(hosts: [Host], ring: Chain, at: Int) {
+  require no_resource_is_shared(hosts), is_ring(hosts, ring), 0 <= at < ring.waits.size
+  require is_victim_of_a_cycle(hosts, ring.waits[0].job), ring.waits[0].job.is_protected
+  claim ring.waits[at].job.is_protected
+
+  prove every cycle: Chain {
+    if is_cycle(hosts, cycle) and cycle.waits[0].job == ring.waits[0].job {
+      ring.waits[at].job.is_protected
+    }
+  } by {
+    ring_stays_on_cycle(hosts, cycle, ring, at)
+  }
 }
 
 // No message that has been sent can end a wait on a cycle, except by aborting its victim.

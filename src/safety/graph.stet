@@ -52,3 +52,13 @@ pub spec fn is_cycle(hosts: [Host], cycle: Chain) -> Bool {
 pub spec fn is_victim_of_a_cycle(hosts: [Host], id: JobId) -> Bool {
   any cycle: Chain { is_cycle(hosts, cycle) and cycle.waits[0].job == id }
 }
+
+// The same circle of waits as a cycle, but starting anywhere, so it owes nothing to the victim's
+// rule.
+pub spec fn is_ring(hosts: [Host], ring: Chain) -> Bool {
+  waits = ring.waits
+  waits.size > 0
+    and every i in 0..waits.size { is_waiting(hosts, waits[i]) }
+    and every i in 1..waits.size { holds(hosts, waits[i].job, waits[i - 1].resource) }
+    and holds(hosts, waits[0].job, waits[waits.size - 1].resource)
+}
