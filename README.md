@@ -44,6 +44,7 @@ script or option, 3 if output was lost, and 4 if the hosts were caught breaking 
 | `crash east at 1s for 500ms` | The host is down for that time. |
 | `retry 100ms` | How often hosts resend. This is the default. |
 | `rerun a: after 1s, double up to 1m, limit 3` | Runs the job again if it's aborted. Without a name, it covers every job that has no line of its own. |
+| `protect a` | The job is passed over when a cycle's victim is chosen. |
 
 Without `at`, the time is 0s, and without `for`, it lasts forever. `#` begins a comment at the start
 of a line, or after a space or a tab. Anywhere else it's an ordinary character, as in `row#1`. Lines
@@ -58,14 +59,23 @@ The report then has a paragraph for every abort, and a line that counts the reru
 A job's row says how its latest run went, as in `finished at 165ms, on run 2`. A job in its pause
 shows `waits to start run 2`, and is unfinished.
 
+A `protect` line names one job that an earlier line declares, and a job may have only one such line.
+A cycle loses its youngest unprotected job, even if that's the oldest on it. If a younger job was
+passed over, the abort's paragraph says `as the youngest unprotected job on this cycle`. **A protected
+job can still be aborted** if every job on its cycle is protected: the cycle has to be broken, so it
+loses its youngest. Protection doesn't make a job older, or move it ahead in the order of starts, in a
+lock's queue or in the report.
+
 ## The rules that hosts follow
 
 - **Probes.** A waiting job's probe goes to the host of the resource, and from there to the job that
   holds it. If that job is waiting too, it passes the probe on. A probe has three things: the wait
   that launched it, the logical time of its launch, and one flag. A job that holds no lock can't be
   on a cycle, so it sends no probe, and only repeats its request.
-- **The victim** is the youngest job on the cycle: the one with the latest `at`, or in a tie the later
-  line. A probe only gets past older jobs, and only ever aborts its own job when it comes home.
+- **The victim** is the youngest unprotected job on the cycle, or the youngest if all are protected.
+  The youngest is the one with the latest `at`, or in a tie the later line. A probe only gets past
+  jobs that would be chosen after its own, and only ever aborts its own job when it comes home. A
+  job's id says whether it's protected, so no host has to be told, or can forget.
 - **Confirming.** Messages carry Lamport clocks. The flag is set if the probe passes a wait that began
   after its launch. If it comes home unflagged, all those waits overlapped, and the cycle is real. If
   it's flagged, the job sends a fresh one. src/probes.stet has the argument.
@@ -78,9 +88,10 @@ shows `waits to start run 2`, and is unfinished.
   the wait has ended, it drops its probes for good. Silence drops nothing, so loss costs a live
   probe none of its progress. When an aborted job's request is taken out of its queue, a recall also
   follows its probes along the chain, once, in case its host can no longer be asked.
-- **Reruns.** A job keeps its age however often it's run, so in time it's the oldest, and can't be
-  a victim. Each request names its step, and steps are counted on through all of a job's runs. So
-  whatever an earlier run left behind is just a late message about a step that's over.
+- **Reruns.** A job keeps its age however often it's run, so in time all the jobs that it gives way
+  to have ended, and it can't be a victim. Each request names its step, and steps are counted on
+  through all of a job's runs. So whatever an earlier run left behind is just a late message about a
+  step that's over.
 - **Crashes.** Jobs, locks, the clock and what the host has heard of waits are on disk and survive.
   The host loses its timers, the probes that it was relaying and the messages that arrive while it's
   down. Work in progress starts again, and so does a pause.
@@ -118,9 +129,10 @@ and prints 26 MB. `PROGRAM=tmp/main slow/crowded.sh` repeats the three that have
 
 **Proved of the whole system,** for any number of hosts and jobs, whatever is lost, delayed, repeated
 or reordered, whenever hosts restart, and however often jobs are run again:
-- A job is aborted only if, at that moment, it's on a cycle and is the youngest job there. So a job
-  that's only queued behind a cycle is spared.
-- A cycle never loses more than one job. It stays whole until its youngest is aborted, and that ends it.
+- A job is aborted only if, at that moment, it's on a cycle and is the youngest unprotected job
+  there, or the youngest if all are protected. So a job that's only queued behind a cycle is spared.
+- A protected job is never aborted while any job on its cycle is unprotected.
+- A cycle never loses more than one job. It stays whole until its victim is aborted, and that ends it.
 - Two jobs never hold the same resource.
 
 src/fleet.stet has these claims, and safety/graph.stet says what a cycle is. They rest on one fact
@@ -134,9 +146,9 @@ of its launch (safety/overlap.stet), and that such a cycle can't have come apart
   abort nobody.
 - A wait and each of its laps are dated by the host's clock. The clock moves past the stamp on each
   message that the host gets, and stamps each that it sends.
-- A job passes on only the probes of younger jobs, and only those that came by way of a lock that it
-  holds. It never clears the flag, and sets it if its wait began after the launch. A lock sends each
-  probe on to its holder unchanged.
+- A job passes on only the probes of jobs that would be chosen before it, and only those that came
+  by way of a lock that it holds. It never clears the flag, and sets it if its wait began after the
+  launch. A lock sends each probe on to its holder unchanged.
 - Whatever a job gives up is remembered until its release is acknowledged, even across a crash. Each
   retry sends all such releases and every wait's request. While there are any, the host has asked
   for its retry timer.
@@ -149,9 +161,9 @@ of its launch (safety/overlap.stet), and that such a cycle can't have come apart
 - An abort gives up, for good, every request that the job has made so far. A grant, a probe or any
   other message that reaches the job's host about such a request changes no job's locks and aborts
   nobody. A probe that only passed through an earlier run is covered by the whole system's claims.
-- An abort is final just if the job has no rerun left. Otherwise the job keeps its age, uses one of
-  its limit, and has a timer set for its pause. The next pause is twice as long, or the longest if
-  that's shorter.
+- An abort is final just if the job has no rerun left. Otherwise the job keeps its age and any
+  protection, uses one of its limit, and has a timer set for its pause. The next pause is twice as
+  long, or the longest if that's shorter.
 - A job in its pause holds nothing and waits for no lock, and only that timer ends the pause. A
   restart sets the timer again in full, and uses up none of the limit.
 - A lock's queue is in order of arrival, and only its holder's release takes the lock from the holder.
@@ -164,10 +176,10 @@ numbers or other input, so that a seed repeats its run.
 
 **Where the proofs stop.** They don't say that a cycle is ever found, that a job ever gets its lock
 or finishes, that a probe ever dies out, or that the program never panics. They take a crash to be
-what `Host.restart` makes of it, so jobs, locks and the clock survive. A cycle only counts if one
-job on it is younger than all the others, so they rely on the simulator to give each job a different
-age. They end at the actions that hosts return, and don't cover what the simulator prints about
-them.
+what `Host.restart` makes of it, so jobs, locks and the clock survive. A cycle only has a victim if
+one job on it is chosen before all the others, so they rely on the simulator to give each job a
+different age. They take a job for protected if its id says so. They end at the actions that hosts
+return, and don't cover what the simulator prints about them.
 
 **Checked on every run:** a host panics if it's given another host's message or job, or a job that
 it has already started, which the proofs rely on. And an observer, which shares no rule with the
@@ -180,6 +192,10 @@ cycles in the report.
 - That with no limit, a job that's run again finishes in the end: on 5,000 random workloads, in which
   any message may turn up again in a later run.
 - That each job gets the pauses and the limit that its `rerun` line gives, on 2,000 random scripts.
+- That the jobs which a script protects are the ones that hosts pass over, and that every job still
+  ends, or with reruns finishes, on 2,000 random scripts. That they end or finish is also tested on
+  6,000 random workloads against the hostile network.
+- That protection moves no job ahead in the order of starts or in the report.
 - That an ended wait's probes die out within 30 retries once the network behaves, on 2,000 random
   workloads, with reruns and without, and that a live wait's probes keep their progress under
   heavy loss.
