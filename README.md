@@ -137,16 +137,17 @@ or reordered, whenever hosts restart, and however often jobs are run again:
 
 src/fleet.stet has these claims, and safety/graph.stet says what a cycle is. They rest on one fact
 about the network, that a message which arrives was really sent, and the simulator is proved to keep
-to it. The proof shows that the waits which an unflagged probe passed were all under way at the tick
-of its launch (safety/overlap.stet), and that such a cycle can't have come apart since (cycles.stet).
+to it. The proof shows that the waits which an unflagged probe passed were all under way at the
+logical time of its launch (safety/overlap.stet), and that such a cycle can't have come apart since
+(safety/cycles.stet).
 
 **Proved of each host,** for every input:
 - It aborts a job just when that job's latest probe, from the wait that it's still in, comes home
   unflagged by way of a lock that it holds. A wait that has ended never comes back, and its probes
   abort nobody.
-- A wait and each of its laps are dated by the host's clock. The clock moves past the stamp on each
-  message that the host gets, and stamps each that it sends.
-- A job passes on only the probes of jobs that would be chosen before it, and only those that came
+- A wait and each probe that it launches are dated by the host's logical clock. The clock moves past
+  the stamp on each message that the host gets, and stamps each that it sends.
+- A job passes on only the probes of jobs that would be aborted before it, and only those that came
   by way of a lock that it holds. It never clears the flag, and sets it if its wait began after the
   launch. A lock sends each probe on to its holder unchanged.
 - Whatever a job gives up is remembered until its release is acknowledged, even across a crash. Each
@@ -154,32 +155,34 @@ of its launch (safety/overlap.stet), and that such a cycle can't have come apart
   for its retry timer.
 - A job that holds no lock sends no probe. For any other waiting job, each retry sends all of its
   probes, apart from those of waits that the host has heard have ended.
-- It takes a wait for ended just if an answer or a recall has said so. It answers every question
-  truly, and sends a recall only when that wait's release or word of its end arrives.
-- At each retry it drops the probes that it relays for such waits, and asks about the others unless
-  it has an answer on record.
+- Asked whether a wait has ended, it answers truly. It sends a recall only when that wait's release or
+  word of its end arrives.
+- At each retry it drops the probes that it relays for waits that an answer or a recall has said are
+  over. It asks about the other waits, unless it has an answer on record.
 - An abort gives up, for good, every request that the job has made so far. A grant, a probe or any
   other message that reaches the job's host about such a request changes no job's locks and aborts
-  nobody. A probe that only passed through an earlier run is covered by the whole system's claims.
+  nobody.
 - An abort is final just if the job has no rerun left. Otherwise the job keeps its age and any
-  protection, uses one of its limit, and has a timer set for its pause. The next pause is twice as
-  long, or the longest if that's shorter.
+  protection, uses one of its limit, and has a timer set for its pause. With `double up to`, the next
+  pause is twice as long, up to that time.
 - A job in its pause holds nothing and waits for no lock, and only that timer ends the pause. A
   restart sets the timer again in full, and uses up none of the limit.
-- A lock's queue is in order of arrival, and only its holder's release takes the lock from the holder.
-  A release always takes its request out of the queue, and a request that the lock has already heard
-  of or released is never queued again.
+- A lock queues requests in the order in which they reach it, and only its holder's release takes the
+  lock from the holder. A release always takes its request out of the queue, and a request that the
+  lock has already heard of or released is never queued again.
 
 It's also proved that a script's jobs are listed by their start, which gives them their ages. The
 compiler checks that the script reader, the simulator and the report use no real clock, fresh random
 numbers or other input, so that a seed repeats its run.
 
 **Where the proofs stop.** They don't say that a cycle is ever found, that a job ever gets its lock
-or finishes, that a probe ever dies out, or that the program never panics. They take a crash to be
-what `Host.restart` makes of it, so jobs, locks and the clock survive. A cycle only has a victim if
-one job on it is chosen before all the others, so they rely on the simulator to give each job a
-different age. They take a job for protected if its id says so. They end at the actions that hosts
-return, and don't cover what the simulator prints about them.
+or finishes, that a probe ever dies out, or that the program never panics. They assume that jobs, locks
+and the clock survive a crash. They rely on the simulator to give each job a different age, and to
+mark as protected just the jobs that the script protects. They cover what hosts do, and not what the
+simulator prints about it.
+
+Nor do they say that jobs get a lock in the order in which they asked for it. A host may resend lost
+requests in another order, and a `protect` line can then put its job ahead. REVIEWS.md has that bug.
 
 **Checked on every run:** a host panics if it's given another host's message or job, or a job that
 it has already started, which the proofs rely on. And an observer, which shares no rule with the
@@ -195,7 +198,8 @@ cycles in the report.
 - That the jobs which a script protects are the ones that hosts pass over, and that every job still
   ends, or with reruns finishes, on 2,000 random scripts. That they end or finish is also tested on
   6,000 random workloads against the hostile network.
-- That protection moves no job ahead in the order of starts or in the report.
+- That protection moves no job ahead in the report. That it moves none ahead in the order of starts
+  or in a lock's queue is tested only up to a script's first abort, and with no random faults.
 - That an ended wait's probes die out within 30 retries once the network behaves, on 2,000 random
   workloads, with reruns and without, and that a live wait's probes keep their progress under
   heavy loss.
