@@ -65,3 +65,86 @@ README.md or NOTES.md names each of these gaps. I tried them, and they could hur
 - **Should the report say whose release never arrived?** If a link fails for good while a job holds a
   remote lock, that job finishes, and the next "still waits for x, which no job holds". Nothing points
   to the job or the link that's to blame.
+
+## 2027-01-06, at 4b6a2ea
+
+A second look, where the review above didn't go. Three bugs, none of which aborts the wrong job.
+
+### What I tried
+- 4,000 random scripts with reruns and protection, under faults that follow a pattern. Every job
+  finished with hosts that crash more often than they retry, with no delay at all, and with delays of
+  hundreds of retries. With links that work one at a time, 994 of 1,000 didn't finish (bug 1).
+- 5,000 mixes of overlapping `network`, `link` and `crash` lines against a separate model, and 10,000
+  spellings of times against exact fractions. All agreed.
+- 3,000 runs with hosts that never return, each cut short by `--until` and compared with a longer run.
+  The traces agreed, and the report named `--until` whenever more time showed more.
+- 4,000 scripts through the builds from before `rerun` or `protect`. Each printed just what it does now.
+- By hand: items and options that are given twice (bug 2), ISO times, and a folder as the script.
+- Large runs: 100,000 hosts (2s), 20,000 jobs that hold locks behind one cycle (5s), 100,000 unlocks in
+  reverse order (9s), many long jobs beside one that waits (bug 3), and thousands of crashes.
+
+### Bug 1: a cycle isn't broken while the two directions of a link take turns
+
+    cat > turns.txt <<END
+    host a
+    host b: x, y
+    job old on a: lock x, work 1s, lock y
+    job young on a: lock y, work 1s, lock x
+    END
+    for t in $(seq 1 20 3600); do
+      echo "link a to b at ${t}s for 10s: loss 100%"
+      echo "link b to a at $((t + 10))s for 10s: loss 100%"
+    done >> turns.txt
+    tmp/main turns.txt --until 1h
+
+**The right answer** is that `young` is aborted within a few turns. NOTES.md's rule 1 says that every
+real cycle is broken "once its hosts are up and some of their messages get through". No host crashes,
+and each direction loses nothing for 10 seconds in every 20.
+
+**The program** leaves both jobs deadlocked for the whole hour, with exit code 1, though about 72,000
+messages arrive. It aborts `young` only when the turns stop, at 3601.006s with `--until 2h`. With
+`network: delay 1ms..30ms, repeat 5%` added, it's still stuck on all of 20 seeds. With a random 50%
+loss in place of the turns, the abort comes within 3 seconds.
+
+Rule 11 fails in the same way. Move x to `a` and `young` to `b`, and add `rerun: after 0ms`. Then
+`young` is aborted at 11.001s, but an hour later each job "still waits for y, which no job holds".
+
+If the owner means these rules only for links that sometimes work both ways at once, NOTES.md and
+README.md should say so.
+
+### Bug 2: a fault that's named twice on a line is silently ignored
+
+    host a
+    host b: x
+    job j on a: lock x
+    network: loss 100%, delay 5ms, loss 0%
+
+**The right answer** is to refuse line 4 with exit code 2, as `rerun: after 1s, after 2s` is refused.
+Rule 7 says that no part of a script is ever silently ignored, except a comment. NOTES.md lets a later
+line override an earlier one, but nothing says that of the items on one line.
+
+**The program** prints just what it does without `loss 100%`: "3 sent, 0 lost", with exit code 0. It's
+the same for `delay` and `repeat`, and on a `link` line. So an operator who types a second `loss` in
+place of `repeat` tests another network than the one they meant, and isn't told.
+
+### Bug 3: one waiting job makes a run take minutes, if many others are working on its host
+
+    awk 'BEGIN {
+      print "host a\nhost b: x\nhost c"
+      for (i = 0; i < 100000; i++) printf "job j%d on a: work 4h\n", i
+      print "job holder on b: lock x, work 4h\njob waiter on a: lock x"
+    }' | tmp/main - --until 5h
+
+**The right answer** should come in about a second. With `waiter on c` it takes 0.3s, for the same
+jobs and the same 144,004 messages. There's no chain and no probe, so it isn't a cost that README.md names.
+
+**The program** takes 149s, and every job finishes. It needs a large script: 10,000 jobs that work for
+8 hours take 6s, against 0.1s.
+
+### For the owner to decide
+- **Is it acceptable that memory grows with each crash of a busy host?** Take 10,000 jobs with `work 1h`
+  on one host, which crashes for 300ms each second. One crash takes 40 MB, 1,000 take 1.5 GB, and 3,000
+  take 4.5 GB. Every job finishes.
+- **Should a `network` line silently undo an earlier `link` line?** After `link a to b: loss 100%`, the
+  line `network: loss 1%` mends that link for the whole run. NOTES.md says that the later line wins,
+  but README.md doesn't, and a job's own `rerun` line wins wherever it stands.
