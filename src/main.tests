@@ -741,6 +741,65 @@ test "a cycle of protected jobs loses its youngest, in the usual words" with sce
   })
 }
 
+test "a network line that names loss twice is refused" with scenarios {
+  with_tool(() => {
+    input = """
+      host a
+      host b: x
+      job j on a: lock x
+      network: loss 100%, delay 5ms, loss 0%
+      """
+    stderr = "deadlock: line 4: the line has 'loss' twice\n"
+    expect run_command("-", input: input) == CommandResult { exit_code: 2, stderr }
+  })
+}
+
+test "a link line that names delay twice is refused, even with equal values" with scenarios {
+  with_tool(() => {
+    input = """
+      host a
+      host b: x
+      link a to b at 1s for 2s: delay 5ms, delay 5ms
+      job j on a: lock x
+      """
+    stderr = "deadlock: line 3: the line has 'delay' twice\n"
+    expect run_command("-", input: input) == CommandResult { exit_code: 2, stderr }
+  })
+}
+
+test "a network line that names repeat twice is refused" with scenarios {
+  with_tool(() => {
+    input = """
+      network: repeat 5%, loss 1%, repeat 10%
+      host a: x
+      job j on a: lock x
+      """
+    stderr = "deadlock: line 1: the line has 'repeat' twice\n"
+    expect run_command("-", input: input) == CommandResult { exit_code: 2, stderr }
+  })
+}
+
+test "a later network line wins over a link line" with scenarios {
+  with_tool(() => {
+    input = """
+      host a
+      host b: x
+      job j on a: lock x
+      link a to b: loss 100%, delay 5ms
+      network: loss 0%
+      """
+    stdout = """
+      JOB  HOST  START  OUTCOME
+      j    a     0s     finished at 6ms
+
+      Jobs: 1 finished, 0 aborted, 0 unfinished
+      Messages: 3 sent, 0 lost, 0 repeated
+
+      """
+    expect run_command("-", input: input) == CommandResult { stdout }
+  })
+}
+
 test "bad input is refused with exit code 2" with scenarios {
   with_tool(() => {
     expect run_command("x")
