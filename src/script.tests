@@ -1,4 +1,5 @@
 import decimal
+import ./network { Network }
 
 test "a script with every kind of statement" {
   workload = parse("""
@@ -166,6 +167,41 @@ test "a carriage return anywhere inside a line is refused, with that line's numb
     }
 
     panic("the script was accepted")
+  }
+}
+
+// What the line does to some messages and to a job's reruns, or none if it's refused.
+fn effect_of(head: Str, items: [Str]) -> (List<List<Duration>>, Rerun?)? {
+  workload = try reading_of("host a\nhost b\njob j on a\n{head}: {items.join(", ")}")
+  var network = Network(workload.conditions, 1)
+  (List.filled_by(100, _ => network.carry(0, 1, 0s)), workload.jobs[0].rerun)
+}
+
+test "whatever settings a line lists, it's refused or each one's value makes a difference" {
+  faults: List<(Str, Str)> = [
+    ("loss 10%", "loss 60%"),
+    ("repeat 10%", "repeat 60%"),
+    ("delay 2ms", "delay 3ms..9ms"),
+  ]
+
+  reruns: List<(Str, Str)> = [
+    ("after 1s", "after 2s"),
+    ("double up to 1m", "double up to 2m"),
+    ("limit 1", "limit 2"),
+  ]
+
+  head = each("network", "link a to b for 1s", "rerun", "rerun j")
+  settings = if head.starts_with("rerun") { reruns } else { faults }
+  expect effect_of(head, settings.map(setting => setting.0)) is not none
+
+  var chosen = List<(Str, Str)>()
+  for _ in 0..each(1..=4) { chosen.push(settings[each(0..3)]) }
+  items = chosen.map(setting => setting.0)
+  effect = effect_of(head, items) else return
+  for at, (_, other_value) in chosen {
+    var changed = copy items
+    changed[at] = other_value
+    expect effect_of(head, changed) is some(other) and other != effect
   }
 }
 
