@@ -50,8 +50,7 @@ All of these hold across a job's runs.
   whole number of milliseconds.
 - Hosts, resources and jobs each have their own names, of one word.
 - A script may begin with a byte-order mark, and have tabs between words.
-- Where `network` and `link` lines overlap, the later line wins for the faults that it names. What
-  counts is when a message is sent. If there are several `retry` lines, the last wins.
+- A message meets the faults that are in force when it's sent.
 - A repeated message arrives twice, and each copy has its own delay.
 - A host's messages to itself arrive at once, suffer no faults and aren't counted. One that reaches a
   host that's down is dropped, but isn't counted as lost.

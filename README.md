@@ -50,6 +50,10 @@ Without `at`, the time is 0s, and without `for`, it lasts forever. `#` begins a 
 of a line, or after a space or a tab. Anywhere else it's an ordinary character, as in `row#1`. Lines
 end in LF or CR LF. A carriage return with more text after it on its line is refused, even in a comment.
 
+A `network` or `link` line may name each fault only once. Where such lines overlap, the later one wins
+for the faults that it names, even a `network` line over a `link` line. If there are several `retry`
+lines, the last wins.
+
 A `rerun` line's items come in any order, and a job's own line takes nothing from the one without a name.
 - `after TIME` is required. An aborted job pauses this long, and then starts again from its first step.
 - `double up to TIME` makes each later pause twice the one before, but no longer than this.

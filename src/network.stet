@@ -26,9 +26,9 @@ data Quality {
   delay: Delay = Delay { least: 1ms, most: 1ms },
 }
 
-type FaultKind = loss | repeat | delay
+pub type FaultKind = loss | repeat | delay
 
-table kind_of(fault: Fault) -> FaultKind {
+pub table kind_of(fault: Fault) -> FaultKind {
   :loss(_)   => :loss
   :repeat(_) => :repeat
   :delay(_)  => :delay

@@ -3,7 +3,7 @@
 import time
 import ./ids { HostId, ResourceId }
 import ./jobs { Step }
-import ./network { Condition, Delay, Fault, Percent, Period }
+import ./network { Condition, Delay, Fault, FaultKind, Percent, Period, kind_of }
 import ./reruns { Rerun }
 import ./workloads { Crash, PlannedJob, Workload }
 
@@ -231,11 +231,14 @@ fn Parser.add_condition(edit self, link: (HostId, HostId)?, when: [Str], items: 
     fail Problem { text: "expected a colon and at least one fault" }
   }
 
-  @workload.conditions.push(Condition {
-    link,
-    period,
-    faults: items.map(item => parse_fault(item)),
-  })
+  faults = items.map(item => parse_fault(item))
+  for kind in FaultKind.all {
+    if faults.count(fault => kind_of(fault) == kind) > 1 {
+      fail Problem { text: "the line has '{kind.name}' twice" }
+    }
+  }
+
+  @workload.conditions.push(Condition { link, period, faults })
 }
 
 fn parse_fault(item: Str) -> Fault {
