@@ -800,6 +800,32 @@ test "a later network line wins over a link line" with scenarios {
   })
 }
 
+test "each crash begins the work on its own host again" with scenarios {
+  with_tool(() => {
+    input = """
+      host a
+      host b
+      job long on a: work 1h
+      job short on a: work 800ms, work 800ms
+      job apart on b: work 1h
+      crash a at 1s for 300ms
+      crash a at 2s for 300ms
+      crash a at 3s for 300ms
+      """
+    stdout = """
+      JOB    HOST  START  OUTCOME
+      long   a     0s     finished at 3603.3s
+      short  a     0s     finished at 4.1s
+      apart  b     0s     finished at 3600s
+
+      Jobs: 3 finished, 0 aborted, 0 unfinished
+      Messages: 0 sent, 0 lost, 0 repeated
+
+      """
+    expect run_command("- --until 3h", input: input) == CommandResult { stdout }
+  })
+}
+
 test "bad input is refused with exit code 2" with scenarios {
   with_tool(() => {
     expect run_command("x")

@@ -492,3 +492,32 @@ test "until a job is aborted, protection changes no start and no lock's turn" {
     expect trace_before(end, with_protection) == trace_before(end, text)
   }
 }
+
+// Runs the script until every job has ended, and returns the most entries that were ever pending.
+// Those are what takes the memory.
+fn largest_agenda(text: Str) -> Int {
+  workload = script.parse(text)
+  var simulation = Simulation(workload, 1), largest = 0
+  while simulation.ended_count < workload.jobs.size {
+    largest = max(largest, simulation.agenda.size)
+    entry = simulation.agenda.pop(is_sooner) else panic("a job never ends")
+    simulation.now = entry.due
+    simulation.carry_out(entry.occurrence)
+    for happening in replace(edit simulation.untold, []) {
+      if happening is :job(id, event) { simulation.record(id, event) }
+    }
+  }
+
+  largest
+}
+
+fn busy_host(crash_count: Int) -> Text {
+  var text = "host a\n"
+  for n in 0..10_000 { text += "job j{n} on a: work 1h\n" }
+  for n in 1..=crash_count { text += "crash a at {n}s for 300ms\n" }
+  text
+}
+
+test "a busy host's many crashes take no more room than one" {
+  expect largest_agenda(busy_host(50)) <= 2 * largest_agenda(busy_host(1))
+}
