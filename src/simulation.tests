@@ -521,3 +521,24 @@ fn busy_host(crash_count: Int) -> Text {
 test "a busy host's many crashes take no more room than one" {
   expect largest_agenda(busy_host(50)) <= 2 * largest_agenda(busy_host(1))
 }
+
+test "the room that a run takes is set by its script, and not by what has happened" (seed: u64) {
+  var rng = random.new(seed), text = "rerun: after 1h\n"
+  (host_count, pair_count, crash_count) = (rng.between(1, 4), rng.below(100), rng.below(200))
+  for host in 0..host_count { text += "host h{host}\n" }
+
+  // Each pair of jobs either works for long, or deadlocks and has a long pause.
+  for n in 0..pair_count {
+    host = rng.below(host_count)
+    work = if rng.chance(0.5) { "work 1h" } else { "work {rng.below(2000)}ms" }
+    text += "host store{n}: x{n}, y{n}\n"
+    text += "job old{n} on h{host}: lock x{n}, {work}, lock y{n}\n"
+    text += "job young{n} on h{host}: lock y{n}, {work}, lock x{n}\n"
+  }
+
+  for _ in 0..crash_count {
+    text += "crash h{rng.below(host_count)} at {rng.below(100_000)}ms for {rng.below(500)}ms\n"
+  }
+
+  expect largest_agenda(text) <= 6 * text.lines().size
+}
