@@ -55,6 +55,10 @@ type Machine {
 
 fn Machine.is_down(self) -> Bool { @outages > 0 }
 
+fn is_canceled(occurrence: Occurrence, machines: [Machine]) -> Bool {
+  occurrence is :timer(host, crash_count, _) and crash_count != machines[host].crash_count
+}
+
 type Simulation {
   workload: read Workload,
   fleet: Fleet,
@@ -62,6 +66,7 @@ type Simulation {
   network: Network,
   observer: Observer = Observer(),
   agenda: Heap<Entry> = Heap(),
+  swept_size: Size = 0,  // The agenda's size when canceled timers were last taken out of it.
   next_serial: Size = 0,
   now: Duration = 0s,
   fates: List<Fate>,
@@ -141,7 +146,7 @@ fn Simulation.would_affect_host(self, occurrence: Occurrence) -> Bool {
   match occurrence {
     :start(id) => not @machines[id.host].is_down()
     :arrive(envelope) => not @machines[envelope.message.destination()].is_down()
-    :timer(host, crash_count, _) => crash_count == @machines[host].crash_count
+    :timer(_, _, _) => not is_canceled(occurrence, @machines)
     :crash(host) => not @machines[host].is_down()
     :restart(host) => @machines[host].outages == 1
   }
@@ -162,6 +167,7 @@ fn Simulation.carry_out(edit self, occurrence: Occurrence) {
       edit machine = @machines[host]
       machine.outages += 1
       machine.crash_count += 1
+      @sweep_agenda()
     }
     :restart(host) => {
       @machines[host].outages -= 1
@@ -172,6 +178,14 @@ fn Simulation.carry_out(edit self, occurrence: Occurrence) {
       for id in replace(edit @machines[host].delayed_jobs, []) { @start(id) }
     }
   }
+}
+
+// Takes out the timers that crashes have canceled. That reads the whole agenda, so it waits until
+// the agenda has doubled, or an idle host's crashes would each pay for a busy one's timers.
+fn Simulation.sweep_agenda(edit self) {
+  if @agenda.size < 2 * @swept_size { return }
+  @agenda.retain(entry => not is_canceled(entry.occurrence, @machines), is_sooner)
+  @swept_size = @agenda.size
 }
 
 fn Simulation.start(edit self, id: JobId) {
