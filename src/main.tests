@@ -826,6 +826,88 @@ test "each crash begins the work on its own host again" with scenarios {
   })
 }
 
+test "a protected job's repeated request doesn't overtake an earlier one" with scenarios {
+  with_tool(() => {
+    input = """
+      host a: x, y
+      host b: z
+      job old on a: lock x, lock y, unlock x, unlock y, work 5s
+      job first on a: lock z, work 1s
+      job young on a: lock y, lock x, unlock x, unlock y, lock z, work 1s
+      crash b for 1s
+      rerun: after 0ms
+      protect young
+      """
+    stdout = """
+      old was aborted at 100ms, as the youngest unprotected job on this cycle:
+        old waits for y, held by young
+        young waits for x, held by old
+
+      JOB    HOST  START  OUTCOME
+      old    a     0s     still has work to do, on run 2
+      first  a     0s     still has work to do
+      young  a     0s     still waits for z, held by first
+
+      Jobs: 0 finished, 0 aborted, 3 unfinished
+      Reruns: 1, at most 1 for one job
+      Messages: 22 sent, 0 lost, 0 repeated
+      Stopped at 1.003s, the limit set by --until
+
+      """
+    expect run_command("- --until 1003ms", input: input) == CommandResult { exit_code: 1, stdout }
+  })
+}
+
+test "a job that ends doesn't change the order of its host's repeated requests" with scenarios {
+  with_tool(() => {
+    input = """
+      host a
+      host b: z
+      job other on a: work 5ms
+      job first on a: lock z, work 1s
+      job second on a at 1ms: lock z, work 1s
+      crash b for 1s
+      """
+    stdout = """
+      JOB     HOST  START  OUTCOME
+      other   a     0s     finished at 5ms
+      first   a     0s     still has work to do
+      second  a     1ms    still waits for z, held by first
+
+      Jobs: 1 finished, 0 aborted, 2 unfinished
+      Messages: 23 sent, 0 lost, 0 repeated
+      Stopped at 1.003s, the limit set by --until
+
+      """
+    expect run_command("- --until 1003ms", input: input) == CommandResult { exit_code: 1, stdout }
+  })
+}
+
+test "after a crash, requests are repeated in the order of asking, and not by age" with scenarios {
+  with_tool(() => {
+    input = """
+      host a
+      host b: z
+      job elder on a: work 50ms, lock z, work 1s
+      job junior on a at 1ms: lock z, work 1s
+      link a to b for 100ms: loss 100%
+      crash a at 60ms for 500ms
+      protect elder
+      """
+    stdout = """
+      JOB     HOST  START  OUTCOME
+      elder   a     0s     still waits for z, held by junior
+      junior  a     1ms    still has work to do
+
+      Jobs: 0 finished, 0 aborted, 2 unfinished
+      Messages: 5 sent, 2 lost, 0 repeated
+      Stopped at 563ms, the limit set by --until
+
+      """
+    expect run_command("- --until 563ms", input: input) == CommandResult { exit_code: 1, stdout }
+  })
+}
+
 test "bad input is refused with exit code 2" with scenarios {
   with_tool(() => {
     expect run_command("x")

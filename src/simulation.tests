@@ -542,3 +542,16 @@ test "the room that a run takes is set by its script, and not by what has happen
 
   expect largest_agenda(text) <= 6 * text.lines().size
 }
+
+test "protection doesn't move a job ahead of one whose work began again at the same time" {
+  outcome = outcome_of("""
+    host a: x, y, z
+    job old on a: lock x, lock y, unlock x, unlock y, work 5s
+    job first on a: work 1s, lock z, work 1s
+    job young on a: lock y, lock x, unlock x, unlock y, work 1s, lock z, work 1s
+    crash a at 500ms for 500ms
+    rerun: after 0ms
+    {each("", "protect young")}
+    """)
+  expect outcome.fates[1..] == [:finished(3s), :finished(4s)]
+}
