@@ -2,6 +2,7 @@
 // repeated, or kept back for any length of time, and any host may crash between any two inputs.
 import random { Rng }
 import ./cluster { Cluster, always_rerun, host_count, lock, unlock, work }
+import ./ids { HostId, JobId }
 import ./jobs { Step }
 import ./messages { Envelope, Message }
 import ./observer { Observer }
@@ -144,5 +145,48 @@ test "whatever the network did, an ended wait's probes die out once it behaves" 
   for _ in 0..2000 {
     var cluster = after_adversary(edit rng, 7, rng.below(1000), rerun, protected_jobs)
     expect cluster.outlived_waits() == []
+  }
+}
+
+// The jobs that are waiting on this host, from the one that asked first, by what they reported.
+fn Cluster.waiters(self, host: HostId) -> List<JobId> {
+  var waiters = List<JobId>()
+  for (id, event) in @events {
+    if event is :waiting(_) and id.host == host { waiters.push(id) }
+    if event is :locked(_) | :aborted { waiters.retain(other => other != id) }
+  }
+
+  waiters
+}
+
+test "whatever came before, a host repeats requests as they were made, and resumes jobs by age" {
+  set_time_limit(120s)
+  rerun: Rerun? = each(none, always_rerun)
+  protected_jobs: List<Size> = each([], [1, 4, 5, 9, 11])
+  var rng = random.new(1)
+  for _ in 0..500 {
+    var cluster = after_adversary(edit rng, 12, rng.below(1000), rerun, protected_jobs)
+    cluster.in_flight.clear()
+    host = rng.below(host_count)
+    if rng.chance(0.5) {
+      cluster.retry()
+    } else {
+      cluster.crash_and_restart(host)
+      resumed = cluster.timers.filter_map(((owner, timer)) => {
+        if owner == host and timer is :work_done(id) | :pause_done(id) { id.number } else { none }
+      })
+
+      expect resumed.is_sorted()
+    }
+
+    askers = cluster.in_flight.filter_map(envelope => {
+      if envelope.from == host and envelope.message is :acquire(request) {
+        request.job
+      } else {
+        none
+      }
+    })
+
+    expect askers == cluster.waiters(host)
   }
 }
