@@ -1,9 +1,5 @@
 # Notes
 
-## Open questions
-- What should a cycle lose if every job on it is protected? The ticket that added `protect` doesn't
-  say. Sparing them all would break rule 1, so for now it loses its youngest, in the usual words.
-
 ## Rules that must always hold
 1. Every real cycle is broken, once its hosts are up and some of their messages get through.
 2. A cycle loses exactly one job, however many hosts discover it at once: its youngest unprotected
@@ -45,6 +41,7 @@ All of these hold across a job's runs.
 - A `protect` line is refused if even a bare colon follows the name.
 - Aborts are reported in order of time, and then from the oldest job.
 - A job that's due while its host is down starts at the restart, and keeps the age that its `at` gives.
+- After a crash, a host begins its jobs' work and pauses again from the oldest job to the youngest.
 - Crashes of one host that overlap or touch are one outage.
 - A script is refused if a job locks what it holds or unlocks what it doesn't, or if a time isn't a
   whole number of milliseconds.

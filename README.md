@@ -87,6 +87,8 @@ lock's queue or in the report.
   from each job behind it. So a loss costs one hop and not a whole lap. The price is traffic: a cycle
   of 300 jobs in the worst order takes about 2.5 million messages, and two seconds to simulate. A
   long chain of waiting jobs is costly too, even with no cycle, for as long as it waits.
+- **Queues.** A lock queues requests as they arrive. A host repeats its requests in the order in which
+  its jobs asked, whatever their age or protection, and also after a crash.
 - **Ended waits.** A host that relays a probe asks the host that launched it whether that wait has
   ended. It asks at each retry until it's answered, and again within ten retries. Once it hears that
   the wait has ended, it drops its probes for good. Silence drops nothing, so loss costs a live
@@ -185,9 +187,6 @@ and the clock survive a crash. They rely on the simulator to give each job a dif
 mark as protected just the jobs that the script protects. They cover what hosts do, and not what the
 simulator prints about it.
 
-Nor do they say that jobs get a lock in the order in which they asked for it. A host may resend lost
-requests in another order, and a `protect` line can then put its job ahead. REVIEWS.md has that bug.
-
 **Checked on every run:** a host panics if it's given another host's message or job, or a job that
 it has already started, which the proofs rely on. And an observer, which shares no rule with the
 hosts, checks each lock and abort that they report against the graph of waits. It also supplies the
@@ -202,8 +201,10 @@ cycles in the report.
 - That the jobs which a script protects are the ones that hosts pass over, and that every job still
   ends, or with reruns finishes, on 2,000 random scripts. That they end or finish is also tested on
   6,000 random workloads against the hostile network.
-- That protection moves no job ahead in the report. That it moves none ahead in the order of starts
-  or in a lock's queue is tested only up to a script's first abort, and with no random faults.
+- That a host repeats requests in the order in which they were made, and resumes work by age, on
+  2,000 random workloads against the hostile network, with reruns and protection and without.
+- That protection moves no job ahead in the report, and that it changes no start and no lock's turn
+  before a script's first abort, with no random faults.
 - That an ended wait's probes die out within 30 retries once the network behaves, on 2,000 random
   workloads, with reruns and without, and that a live wait's probes keep their progress under
   heavy loss.

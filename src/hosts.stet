@@ -41,6 +41,9 @@ pub type Host {
   pub readonly clock: Tick = 0,
   started: Set<JobId> = Set(),
   jobs: Map<JobId, Job> = Map(),  // Those that have started and not ended.
+  // The requests that its jobs wait for, in the order in which they asked. One whose wait has ended
+  // stays until the next retry.
+  asked: List<Request> = [],
   locks: Map<ResourceId, Lock> = Map(),
   unacknowledged_releases: Set<Request> = Set(),
   news: News = News(),
@@ -50,6 +53,10 @@ pub type Host {
   claim every id, job in @jobs { job.id == id and @started.has(id) }
   claim every _, job in @jobs {
     if job.wait is some(wait) { wait.began <= wait.launched <= @clock }
+  }
+
+  claim every _, job in @jobs {
+    if job.wait is some(wait) { @asked.has(wait.request) }
   }
 
   claim every resource, lock in @locks {
@@ -253,6 +260,7 @@ pub fn Host.handle(edit self, input: Input) -> List<Action> {
     }
     :timer(:retry) => {
       @news.count_retry()
+      @forget_ended_requests()
       @forget_ended_probes()
       @ask_about_waits(edit actions)
       @retry(edit actions)
@@ -382,6 +390,7 @@ fn Host.run(edit self, id: JobId, edit actions: List<Action>) {
 
     match @jobs[id].begin_step(@clock) {
       :acquire(request) => {
+        @asked.push(request)
         actions.push(:report(id, :waiting(request.resource)))
         actions.push(@send(:acquire(request)))
         return @set_retry(edit actions)
@@ -467,14 +476,16 @@ fn Host.owed_messages(self) -> List<Message> {
 
   var messages = List<Message>()
   for request in @unacknowledged_releases { messages.push(:release(request)) }
-  for _, job in @jobs {
+  for at, asked in @asked {
     invariant every message in messages { @owes(message) }
     invariant every request in @unacknowledged_releases { messages.has(:release(request)) }
-    invariant every other: JobId {
-      if not _rest.has(other) { @has_all_for(other, messages) }
+    invariant every request in @asked[..at] {
+      if @waits_for(request) { @has_all_for(request.job, messages) }
     }
 
+    job = @jobs.get(asked.job) else continue
     wait = job.wait else continue
+    if wait.request != asked { continue }
     messages.push(:acquire(wait.request))
 
     // Nobody can be waiting for a job that holds no lock, so it isn't on a cycle.
@@ -491,6 +502,10 @@ fn Host.owed_messages(self) -> List<Message> {
   }
 
   messages
+}
+
+fn Host.forget_ended_requests(edit self) {
+  @asked.retain(request => @jobs.get(request.job) is some(job) and job.waits_for(request))
 }
 
 fn Host.forget_ended_probes(edit self) {
@@ -596,7 +611,8 @@ fn Host.resume_work(edit self, edit actions: List<Action>) {
     if (old self).is_pausing(id) { @times_pause(id, actions) }
   }
 
-  ids = @jobs.keys()
+  // Jobs whose work ends together ask for their next locks in this order.
+  ids = @jobs.keys().sorted_by(id => id.number)
   for done, id in ids {
     invariant every other in ids[..done] {
       if (old self).is_pausing(other) { @times_pause(other, actions) }
