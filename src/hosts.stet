@@ -42,7 +42,7 @@ pub type Host {
   started: Set<JobId> = Set(),
   jobs: Map<JobId, Job> = Map(),  // Those that have started and not ended.
   // The requests that its jobs wait for, in the order in which they asked. One whose wait has ended
-  // stays until the next retry.
+  // stays until the next retry. A retry finds its jobs here, so it pays nothing for the others.
   asked: List<Request> = [],
   locks: Map<ResourceId, Lock> = Map(),
   unacknowledged_releases: Set<Request> = Set(),
@@ -520,7 +520,22 @@ fn Host.forget_ended_probes(edit self) {
 
   claim @has_kept_pauses(old self)
 
-  for _, edit job in @jobs { job.forget_probes_from(@news.ended) }
+  for at, asked in @asked {
+    invariant identical(self, Host { ..old self, jobs: @jobs }) and @has_kept_pauses(old self)
+    invariant every id: JobId {
+      if (old @jobs).get(id) is some(was) {
+        @jobs.get(id) is some(job)
+          and (job.has_forgotten_just(was, @news.ended)
+            or (identical(job, was)
+              and was.wait is some(wait)
+              and not @asked[..at].has(wait.request)))
+      } else {
+        not @jobs.has(id)
+      }
+    }
+
+    if edit @jobs.get(asked.job) is some(job) { job.forget_probes_from(@news.ended) }
+  }
 }
 
 // Asks about each wait whose probe it relays, unless it has a recent answer. One question does for
@@ -543,13 +558,14 @@ fn Host.relayed_waits(self) -> Set<Request> {
   }
 
   var origins = Set<Request>()
-  for _, job in @jobs {
-    invariant every id: JobId {
-      if not _rest.has(id) and @wait_of(id) is some(done) {
+  for at, asked in @asked {
+    invariant every request in @asked[..at] {
+      if @wait_of(request.job) is some(done) {
         every _, probe in done.relayed { origins.has(probe.origin) }
       }
     }
 
+    job = @jobs.get(asked.job) else continue
     wait = job.wait else continue
     for _, probe in wait.relayed { origins.add(probe.origin) }
   }
