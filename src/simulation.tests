@@ -555,3 +555,61 @@ test "protection doesn't move a job ahead of one whose work began again at the s
     """)
   expect outcome.fates[1..] == [:finished(3s), :finished(4s)]
 }
+
+// From 1s on and for an hour, only one direction of the link between a and b works at a time.
+fn link_that_takes_turns() -> Text {
+  var text = ""
+  for at in 1..3600 by 20 {
+    text += "link a to b at {at}s for 10s: loss 100%\nlink b to a at {at + 10}s for 10s: loss 100%\n"
+  }
+
+  text
+}
+
+test "a cycle is broken though its link's directions take turns" {
+  outcome = outcome_of("""
+    host a
+    host b: x, y
+    job old on a: lock x, work 1s, lock y
+    job young on a: lock y, work 1s, lock x
+    {link_that_takes_turns()}
+    """)
+  expect outcome.fates is [:finished(at), :aborted(_)] and at < 5m
+}
+
+test "a free lock is granted though its link's directions take turns" {
+  outcome = outcome_of("host a\nhost b: y\njob j on a at 2s: lock y\n{link_that_takes_turns()}")
+  expect outcome.fates is [:finished(at)] and at < 22s
+}
+
+test "an aborted job's next run finishes though its link's directions take turns" {
+  outcome = outcome_of("""
+    host a: x
+    host b: y
+    job old on a: lock x, work 1s, lock y
+    job young on b: lock y, work 1s, lock x
+    rerun: after 0ms
+    {link_that_takes_turns()}
+    """)
+  expect outcome.fates.all(fate => fate is :finished(at) and at < 5m)
+}
+
+test "an ended wait's probe dies out though its link's directions take turns" {
+  // The victim's recall is lost on its way to b. Later, `old` passes on what `mid` still sends.
+  happenings = happenings_in("""
+    host a: y, z
+    host b: w, x
+    job keeper on b: lock w, work 10m
+    job old on b: lock x, work 10ms, lock z, work 2m, lock w
+    job mid on b: lock y, work 10ms, lock x
+    job young on a: lock z, work 10ms, lock y
+    link a to b at 104ms for 1s: loss 100%
+    {link_that_takes_turns()}
+    """)
+  expect happenings.any(((at, happening)) => at < 1s and happening is :job(_, :aborted))
+  late_origins = happenings.filter_map(((at, happening)) => {
+    if at > 2m and happening is :job(_, :relayed_probe(origin)) { origin.number } else { none }
+  })
+
+  expect late_origins == [2]
+}
