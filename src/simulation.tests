@@ -1,4 +1,5 @@
 import random { Rng }
+import ./network { Condition, Period }
 import ./report
 import ./script
 import ./workloads { PlannedJob }
@@ -612,4 +613,69 @@ test "an ended wait's probe dies out though its link's directions take turns" {
   })
 
   expect late_origins == [2]
+}
+
+// Lets each direction of each link work for a few retries in every round, and never two at once.
+// The script's own faults still apply during a spell. Returns when the last round begins.
+fn take_turns(edit rng: Rng, edit workload: Workload, round_count: Size) -> Duration {
+  var links = List<(HostId, HostId)>()
+  for from in 0..workload.hosts.size {
+    for to in 0..workload.hosts.size {
+      if from != to { links.push((from, to)) }
+    }
+  }
+
+  spell = workload.retry_period * rng.between(3, 6)
+  gap = workload.retry_period * if rng.chance(0.5) { 0 } else { rng.below(15) }
+  is_regular = rng.chance(0.5)
+  var now = 0s, silent_since = Map.of(links, link => (link, 0s))
+  for round in 0..round_count {
+    if round == 0 or not is_regular { rng.shuffle(edit links) }
+    for link in links {
+      period = Period { start: silent_since[link], end: now }
+      workload.conditions.push(Condition { link, period, faults: [:loss(100.0)] })
+      silent_since[link] = now + spell
+      now += spell + gap
+    }
+  }
+
+  now - (spell + gap) * links.size
+}
+
+test "every job of any script ends, though no two directions ever work at once" {
+  set_time_limit(120s)
+  rerun_line = each("", "rerun: after 50ms\n")
+  faults = each("", "network: loss 0%, repeat 0%, delay 1ms\n")
+  var rng = random.new(1), aborts = 0
+  for _ in 0..100 {
+    (_, text) = protect_at_random(edit rng, random_script(edit rng) + rerun_line + faults)
+    var workload = script.parse(text)
+    end = take_turns(edit rng, edit workload, 1000)
+    outcome = run(workload, u64(rng.below(1000)), end, (_, _) => {})
+    expect outcome.fates.all(fate => fate.has_ended())
+    expect rerun_line == "" or aborted_in(outcome) == []
+    aborts += outcome.aborts.size
+  }
+
+  expect aborts > 50
+}
+
+test "a cycle among any number of hosts loses just its youngest job, though they're heard in turns" (
+  size: RingSize,
+  seed: u64,
+) {
+  // No job is on the host of a resource that it holds or wants, unless there are only two hosts.
+  var rng = random.new(seed), text = ""
+  for n in 0..size { text += "host h{n}: r{n}\n" }
+  var workload = script.parse(text)
+  end = take_turns(edit rng, edit workload, 100)
+
+  // By the tenth round, each job has its first lock.
+  for n in 0..size {
+    text += "job j{n} on h{(n + 2) % size}: lock r{n}, work {(end / 10).ms()}ms, lock r{(n + 1) % size}\n"
+  }
+
+  workload.jobs = script.parse(text).jobs
+  outcome = run(workload, seed, end, (_, _) => {})
+  expect aborted_in(outcome) == [size - 1] and outcome.fates.all(fate => fate.has_ended())
 }
