@@ -1,7 +1,8 @@
 # Notes
 
 ## Rules that must always hold
-1. Every real cycle is broken, once its hosts are up and some of their messages get through.
+1. Every real cycle is broken, once its hosts are up and some of their messages get through, even if
+   they can only be heard in turns. Locks are granted and freed on the same terms.
 2. A cycle loses exactly one job, however many hosts discover it at once: its youngest unprotected
    job, or its youngest if all are protected.
 3. A probe from a wait that has ended never aborts the job, even if it's waiting again.
@@ -11,11 +12,11 @@
 7. No part of a script is ever silently ignored, except a comment.
 8. A job that holds no lock never sends a probe.
 9. The probes of an ended wait die out, within a few seconds at the default retry if messages are
-   getting through.
+   getting through, or within a few rounds if links work in turns.
 10. Nothing left over from an earlier run of a job, however late or often it arrives, gives a later
     run a lock, takes one from it, or gets any job aborted.
 11. With no limit, a job that's run again finishes in the end, once the hosts are up and some
-    messages get through.
+    messages get through, even in turns.
 12. A protected job is never aborted in place of an unprotected one, whatever is lost, delayed,
     repeated or crashed.
 13. Protection moves no job ahead in a lock's queue, in the order of starts or in the report.
@@ -29,6 +30,8 @@ All of these hold across a job's runs.
 - A job can't give up waiting, for the same reason. A wait ends only when the lock is granted or the
   job is aborted.
 - Retries don't back off, however long a wait lasts.
+- Nor do echoes. One for a host that never returns goes on until `--until`, unless it's a grant or a
+  probe that the lock has no more use for.
 - Silence drops no probe. If the host that launched it can't be reached, and no recall arrives, an
   ended wait's probe is repeated until that host answers or the waits that carry it end. It aborts
   nobody.
@@ -58,4 +61,5 @@ All of these hold across a job's runs.
   happens at the instant of `--until` or after.
 - The report says that `--until` stopped the simulation unless all that's left was canceled by a
   crash, or is due on a host whose outage has begun and never ends. Anything else counts, even if it
-  couldn't help a job, such as a live host's later crash.
+  couldn't help a job, such as a live host's later crash, or the ten retries for which a host keeps a
+  reply in case it has to echo it.

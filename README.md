@@ -9,16 +9,16 @@ simulator that tries them on a network that loses, delays and repeats messages a
 
 prints
 
-    audit was aborted at 953ms, as the youngest job on this cycle:
+    audit was aborted at 952ms, as the youngest job on this cycle:
       audit waits for orders, held by billing
       billing waits for stock, held by restock
       restock waits for ledger, held by audit
 
     JOB      HOST   START  OUTCOME
     billing  east   0s     finished at 1.033s
-    restock  west   10ms   finished at 989ms
-    audit    north  20ms   aborted at 953ms
-    export   west   30ms   finished at 1.094s
+    restock  west   10ms   finished at 988ms
+    audit    north  20ms   aborted at 952ms
+    export   west   30ms   finished at 1.071s
 
     Jobs: 3 finished, 1 aborted, 0 unfinished
     Messages: 94 sent, 18 lost, 4 repeated
@@ -87,6 +87,12 @@ lock's queue or in the report.
   from each job behind it. So a loss costs one hop and not a whole lap. The price is traffic: a cycle
   of 300 jobs in the worst order takes about 2.5 million messages, and two seconds to simulate. A
   long chain of waiting jobs is costly too, even with no cycle, for as long as it waits.
+- **Echoes.** A host's replies would never arrive if the way in and the way out worked in turns. So
+  when it hears nothing from an asker for a whole retry, it echoes its latest replies at each retry,
+  until their receipts come back. That covers a probe for a lock's holder while the asker still has a
+  job in the queue, a grant that was asked for twice, and the acknowledgment of a release or word of a
+  wait's end that was asked for three times. So it's enough that each direction keeps working for
+  spells of three retries, even if no two work at once. Echoes and receipts count as messages.
 - **Queues.** A lock queues requests as they arrive. A host repeats its requests in the order in which
   its jobs asked, whatever their age or protection, and also after a crash.
 - **Ended waits.** A host that relays a probe asks the host that launched it whether that wait has
@@ -98,23 +104,23 @@ lock's queue or in the report.
   to have ended, and it can't be a victim. Each request names its step, and steps are counted on
   through all of a job's runs. So whatever an earlier run left behind is just a late message about a
   step that's over.
-- **Crashes.** Jobs, locks, the clock and what the host has heard of waits are on disk and survive.
-  The host loses its timers, the probes that it was relaying and the messages that arrive while it's
-  down. Work in progress starts again, and so does a pause.
+- **Crashes.** Jobs, locks, the clock, what the host has heard of waits and the replies that it may
+  echo are on disk and survive. The host loses its timers, the probes that its jobs were relaying and
+  the messages that arrive while it's down. Work in progress starts again, and so does a pause.
 
-src/hosts.stet has the rules, with jobs.stet, locks.stet, probes.stet, news.stet and reruns.stet.
-promises.stet and safety/ are only for proofs, and fleet.stet holds all the hosts together. The rest
-is the simulator.
+src/hosts.stet has the rules, with jobs.stet, locks.stet, probes.stet, news.stet and reruns.stet, and
+echoes.stet stands between a host and the network. promises.stet and safety/ are only for proofs, and
+fleet.stet holds all the hosts together. The rest is the simulator.
 
 ## What it costs
 
 Take five hosts and 200 accounts, with `network: loss 10%, repeat 5%, delay 1ms..20ms`. Start 2,000
 jobs, 20ms apart, that each lock three random accounts and work 20ms after each. That takes 29,000
-messages. With `crash h1 at 10s for 5s` it takes about 19 million, and 5 to 8 real seconds. Jobs pile
+messages. With `crash h1 at 10s for 5s` it takes about 16 million, and 6 to 8 real seconds. Jobs pile
 up during the outage, and then form long chains in which all hold locks. About 860 are aborted, and
 the last job ends after 7 simulated minutes.
 
-At 80% loss, a probe takes about four simulated minutes to go round a cycle of 100 jobs, if each job
+At 80% loss, a probe takes under two simulated minutes to go round a cycle of 100 jobs, if each job
 and the resource that it holds are on different hosts. test/costs.sh has these runs.
 
 With 50 accounts in place of 200, and no outage, those 2,000 jobs are crowded. Reruns get all of the
@@ -122,14 +128,15 @@ work done, but at a price, and need `--until 10h`:
 
 | `rerun:` | Finished | Aborts | Most reruns of one job | Messages | Simulated time | Real time |
 |-|-|-|-|-|-|-|
-| no line | 715 | 1,285 | 0 | 4.4 million | 7 minutes | 2s |
-| `after 50ms` | 2,000 | 82,333 | 144 | 391 million | 6.8 hours | 130s |
-| `after 50ms, double up to 1m` | 2,000 | 48,341 | 54 | 219 million | 4 hours | 70s |
-| `after 1s, double up to 1h` | 2,000 | 14,992 | 12 | 72 million | 1.8 hours | 20s |
+| no line | 667 | 1,333 | 0 | 4.8 million | 8 minutes | 2s |
+| `after 50ms` | 2,000 | 88,356 | 137 | 429 million | 7.4 hours | 170s |
+| `after 50ms, double up to 1m` | 2,000 | 53,686 | 60 | 255 million | 4.5 hours | 95s |
+| `after 1s, double up to 1h` | 2,000 | 15,699 | 12 | 74 million | 1.8 hours | 30s |
 
-So an abort costs about 4,700 messages either way, and doubling helps by making fewer of them, the
-more so if the pauses can grow long enough to thin the crowd. The costliest run takes 110 MB of memory,
-and prints 26 MB. `PROGRAM=tmp/main slow/crowded.sh` repeats the three that have reruns.
+So an abort costs about 4,800 messages either way, and doubling helps by making fewer of them, the
+more so if the pauses can grow long enough to thin the crowd. The costliest run takes 120 MB of memory,
+and prints 28 MB. Another seed can move these figures by 15%. `PROGRAM=tmp/main slow/crowded.sh`
+repeats the three that have reruns.
 
 ## How sure is it?
 
@@ -143,11 +150,11 @@ or reordered, whenever hosts restart, and however often jobs are run again:
 
 src/fleet.stet has these claims, and safety/graph.stet says what a cycle is. They rest on one fact
 about the network, that a message which arrives was really sent, and the simulator is proved to keep
-to it. The proof shows that the waits which an unflagged probe passed were all under way at the
-logical time of its launch (safety/overlap.stet), and that such a cycle can't have come apart since
-(safety/cycles.stet).
+to it, echoes included. The proof shows that the waits which an unflagged probe passed were all under
+way at the logical time of its launch (safety/overlap.stet), and that such a cycle can't have come
+apart since (safety/cycles.stet).
 
-**Proved of each host,** for every input:
+**Proved of each host,** for every input, leaving aside its echoes of what it has already sent:
 - It aborts a job just when that job's latest probe, from the wait that it's still in, comes home
   unflagged by way of a lock that it holds. A wait that has ended never comes back, and its probes
   abort nobody.
@@ -195,6 +202,8 @@ cycles in the report.
 **Only tested:**
 - That every cycle is broken in the end, and every job ends: on 10,000 random workloads against a
   hostile network, and 2,000 random scripts in the simulator.
+- Which replies are echoed and when, and that every job ends though no two directions ever work at
+  once: on 400 random scripts, and on cycles among up to eight hosts.
 - That with no limit, a job that's run again finishes in the end: on 5,000 random workloads, in which
   any message may turn up again in a later run.
 - That each job gets the pauses and the limit that its `rerun` line gives, on 2,000 random scripts.
@@ -210,5 +219,6 @@ cycles in the report.
   heavy loss.
 - That a job takes the steps that its script gives, in order, and from the first on each run.
 - That of two jobs that start together, the one on the later line is younger.
+- That a long wait isn't slowed by the jobs around it, and that crashes leave no timers to pile up.
 - The rest of the script reader, the simulator's faults and timers, the observer and the report, with
   up to 100,000 jobs.

@@ -1,6 +1,6 @@
 #!/bin/sh
 # Runs README.md's crowded script with reruns through the built program, $PROGRAM, and checks the
-# costs that are given there. It takes about four minutes, so the gate doesn't run it.
+# costs that are given there. It takes about five minutes, so the gate doesn't run it.
 set -e
 
 out=$(mktemp)
@@ -16,6 +16,6 @@ expect_cost() {
   [ "$(awk '/^Messages:/ { print $2 }' "$out")" -le "$3" ]
 }
 
-expect_cost 'after 50ms' 83000 400000000
-expect_cost 'after 50ms, double up to 1m' 49000 220000000
-expect_cost 'after 1s, double up to 1h' 15000 72000000
+expect_cost 'after 50ms' 89000 430000000
+expect_cost 'after 50ms, double up to 1m' 54000 260000000
+expect_cost 'after 1s, double up to 1h' 16000 75000000

@@ -44,7 +44,7 @@ pub type Host {
   // The requests that its jobs wait for, in the order in which they asked. One whose wait has ended
   // stays until the next retry. A retry finds its jobs here, so it pays nothing for the others.
   asked: List<Request> = [],
-  locks: Map<ResourceId, Lock> = Map(),
+  pub readonly locks: Map<ResourceId, Lock> = Map(),
   unacknowledged_releases: Set<Request> = Set(),
   news: News = News(),
   is_retry_set: Bool = false,
@@ -518,6 +518,7 @@ fn Host.forget_ended_probes(edit self) {
     }
   }
 
+  claim every origin: Request { not (@relays_for(origin) and @news.ended.has(origin)) }
   claim @has_kept_pauses(old self)
 
   for at, asked in @asked {

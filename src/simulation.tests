@@ -679,3 +679,37 @@ test "a cycle among any number of hosts loses just its youngest job, though they
   outcome = run(workload, seed, end, (_, _) => {})
   expect aborted_in(outcome) == [size - 1] and outcome.fates.all(fate => fate.has_ended())
 }
+
+test "a reply waits for its link's turn, however long that takes and though its host crashes" {
+  outcome = outcome_of("""
+    host a
+    host b: x
+    job j on a: lock x
+    network: loss 100%
+    link a to b for 300ms: loss 0%
+    link b to a at 50m for 300ms: loss 0%
+    {each("", "crash b at 300ms for 1m")}
+    """)
+  expect outcome.fates is [:finished(at)] and 50m < at < 50m + 300ms
+}
+
+test "echoes stop once one arrives" {
+  // The ten grants that answer the job's requests are lost, and so is its request at 1s.
+  outcome = outcome_of("""
+    host a
+    host b: x
+    job j on a: lock x, work 50m
+    link b to a for 1s: loss 100%
+    link a to b at 1s for 1ms: loss 100%
+    """)
+  expect outcome.fates is [:finished(_)] and outcome.traffic.sent < 30
+}
+
+test "releases don't pile up while a link's directions take turns" {
+  var text = "host a\nhost b: x\n{link_that_takes_turns()}"
+  for n in 0..50 { text += "job j{n} on a at {n}m: lock x\n" }
+  outcome = outcome_of(text)
+
+  // That's two for each retry. If no release were ever acknowledged, it would be about forty.
+  expect outcome.fates.all(fate => fate is :finished(_)) and outcome.traffic.sent < 60_000
+}
