@@ -908,6 +908,166 @@ test "after a crash, requests are repeated in the order of asking, and not by ag
   })
 }
 
+test "a script is read from a file, and its last retry line wins" with scenarios {
+  with_tool(() => {
+    input = """
+      host a: r
+      host b
+      job j on b: lock r
+      crash a for 1s
+      retry 50ms
+      retry 700ms
+      """
+    stdout = """
+      JOB  HOST  START  OUTCOME
+      j    b     0s     finished at 1.402s
+
+      Jobs: 1 finished, 0 aborted, 0 unfinished
+      Messages: 5 sent, 0 lost, 0 repeated
+
+      """
+    write_file("slow.txt", input)
+    expect run_command("slow.txt") == CommandResult { stdout }
+  })
+}
+
+test "a grant is echoed once its link works, though the way back has failed" with scenarios {
+  with_tool(() => {
+    input = """
+      host a
+      host b: x
+      job j on a: lock x
+      link b to a for 1s: loss 100%
+      link a to b at 1s: loss 100%
+      """
+    stdout = """
+      JOB  HOST  START  OUTCOME
+      j    a     0s     finished at 1.102s
+
+      Jobs: 1 finished, 0 aborted, 0 unfinished
+      Messages: 25 sent, 14 lost, 0 repeated
+
+      """
+    expect run_command("-", input: input) == CommandResult { stdout }
+  })
+}
+
+test "crashes that touch are one outage, and a job that's due meanwhile starts at the restart"
+    with scenarios {
+  with_tool(() => {
+    input = """
+      host a
+      job busy on a: work 2s
+      job late on a at 1500ms: work 1s
+      crash a at 1s for 2s
+      crash a at 3s for 2s
+      """
+    stdout = """
+            0s  a: busy starts
+            1s  a: crashes
+            5s  a: restarts
+            5s  a: late starts
+            6s  a: late finishes
+            7s  a: busy finishes
+
+      JOB   HOST  START  OUTCOME
+      busy  a     0s     finished at 7s
+      late  a     1.5s   finished at 6s
+
+      Jobs: 2 finished, 0 aborted, 0 unfinished
+      Messages: 0 sent, 0 lost, 0 repeated
+
+      """
+    expect run_command("- --trace", input: input) == CommandResult { stdout }
+  })
+}
+
+test "a cycle on one host loses its youngest job if both are protected" with scenarios {
+  with_tool(() => {
+    input = """
+      host a: x, y
+      job old on a: lock x, work 10ms, lock y, work 30ms
+      job young on a: lock y, work 10ms, lock x, work 5ms
+      protect young
+      protect old
+      """
+    stdout = """
+      young was aborted at 100ms, as the youngest job on this cycle:
+        young waits for x, held by old
+        old waits for y, held by young
+
+      JOB    HOST  START  OUTCOME
+      old    a     0s     finished at 130ms
+      young  a     0s     aborted at 100ms
+
+      Jobs: 1 finished, 1 aborted, 0 unfinished
+      Messages: 0 sent, 0 lost, 0 repeated
+
+      """
+    expect run_command("-", input: input) == CommandResult { stdout }
+  })
+}
+
+test "each copy of a repeated request is answered" with scenarios {
+  with_tool(() => {
+    input = """
+      host a: r
+      host b
+      job j on b: lock r
+      link b to a: repeat 100%
+      """
+    stdout = """
+      JOB  HOST  START  OUTCOME
+      j    b     0s     finished at 2ms
+
+      Jobs: 1 finished, 0 aborted, 0 unfinished
+      Messages: 4 sent, 0 lost, 2 repeated
+
+      """
+    expect run_command("- --seed 7", input: input) == CommandResult { stdout }
+  })
+}
+
+test "no job is said to hold a resource whose release hasn't arrived" with scenarios {
+  with_tool(() => {
+    input = """
+      host a: x
+      host b
+      job first on b: lock x, work 10ms
+      job second on a at 20ms: lock x
+      link b to a at 5ms: loss 100%
+      """
+    stdout = """
+      JOB     HOST  START  OUTCOME
+      first   b     0s     finished at 12ms
+      second  a     20ms   still waits for x, which no job holds
+
+      Jobs: 1 finished, 0 aborted, 1 unfinished
+      Messages: 5 sent, 3 lost, 0 repeated
+      Stopped at 250ms, the limit set by --until
+
+      """
+    expect run_command("- --until 250ms", input: input) == CommandResult { exit_code: 1, stdout }
+  })
+}
+
+test "a job may lock a resource again only once it has unlocked it" with scenarios {
+  with_tool(() => {
+    input = "host a: x\njob j on a: lock x, unlock x, lock x\njob k on a: lock x, work 1s, lock x\n"
+    stderr = "deadlock: line 3: the job already holds 'x'\n"
+    expect run_command("-", input: input) == CommandResult { exit_code: 2, stderr }
+  })
+}
+
+test "a time that isn't whole milliseconds is refused, after a byte-order mark too" with scenarios {
+  with_tool(() => {
+    input = "\u{feff}host a\njob j on a: work 1.5s\njob k on a: work 1.5ms\n"
+    problem = "expected a time in whole milliseconds, such as 20ms or 1.5s, not '1.5ms'"
+    expect run_command("-", input: input)
+      == CommandResult { exit_code: 2, stderr: "deadlock: line 3: {problem}\n" }
+  })
+}
+
 test "bad input is refused with exit code 2" with scenarios {
   with_tool(() => {
     expect run_command("x")
