@@ -6,22 +6,83 @@
 //
 // An echo is an exact copy, which the network might as well have made. So no other rule has to know
 // of it, and it can't cause a wrong lock or abort.
-import ./hosts { Host }
-import ./ids { HostId, ResourceId }
+import ./fleet { Fleet }
+import ./hosts { Action, Host, Input }
+import ./ids { HostId, JobId, ResourceId }
 import ./messages { Envelope, Message }
 import ./probes { Tick }
 
-pub type PacketKind = original | echo | receipt
+// All the hosts, each with its echoes. It takes the same inputs as a Fleet.
+pub type EchoingFleet { fleet: Fleet, echoes: List<Echoes>, retry_period: Duration }
+  claim every echoes in @echoes {
+    every envelope: Envelope {
+      if echoes.keeps(envelope) { @has_sent(envelope) }
+    }
+  }
 
-// What crosses the network. A receipt carries the echo's envelope back to its sender.
-pub data Packet { kind: PacketKind, envelope: Envelope }
-
-pub fn Packet.source(self) -> HostId {
-  if @kind is :receipt { @envelope.message.destination() } else { @envelope.from }
+pub fn EchoingFleet.new(host_count: Size, retry_period: Duration) -> EchoingFleet {
+  EchoingFleet {
+    fleet: Fleet(host_count, retry_period),
+    echoes: List.filled_by(host_count, id => Echoes { id }),
+    retry_period,
+  }
 }
 
-pub fn Packet.destination(self) -> HostId {
-  if @kind is :receipt { @envelope.from } else { @envelope.message.destination() }
+// Whether a host has sent this envelope, or the one that it's an echo or a receipt of.
+pub spec fn EchoingFleet.has_sent(self, envelope: Envelope) -> Bool {
+  @fleet.has_sent(envelope.original())
+}
+
+pub fn EchoingFleet.is_pausing(self, id: JobId) -> Bool { @fleet.hosts[id.host].is_pausing(id) }
+
+pub fn EchoingFleet.give(edit self, id: HostId, input: Input) -> List<Action> {
+  proved require if input is :receive(envelope) { @has_sent(envelope) }
+
+  // Echoes and receipts make up no message, so the fleet's claims hold with them too.
+  claim every action in result {
+    if action is :send(envelope) { @has_sent(envelope) }
+  }
+
+  claim every envelope: Envelope { @has_sent(envelope) or not (old self).has_sent(envelope) }
+
+  var actions = match input {
+    :receive(envelope) => @receive(id, envelope)
+    :timer(:echo) => @echoes[id].retry(@fleet.hosts[id])
+    else => @fleet.give(id, input)
+  }
+
+  // The timer runs for as long as a reply is kept, and is set again once it fires or is canceled.
+  edit echoes = @echoes[id]
+  if input is :timer(:echo) | :restart { echoes.is_timer_set = false }
+  if not echoes.is_timer_set and not echoes.replies.is_empty() {
+    echoes.is_timer_set = true
+    actions.push(:set_timer(@retry_period, :echo))
+  }
+
+  actions
+}
+
+// The host never sees a receipt, and takes an echo for the original.
+fn EchoingFleet.receive(edit self, id: HostId, envelope: Envelope) -> List<Action> {
+  proved require @has_sent(envelope)
+
+  edit echoes = @echoes[id]
+  echoes.heard.add(envelope.source())
+  if envelope.kind is :receipt {
+    echoes.replies.swap_remove(envelope.message)
+    return []
+  }
+
+  var actions = @fleet.give(id, :receive(envelope.original()))
+  for action in actions {
+    if action is :send(reply) { echoes.note(envelope.from, reply) }
+  }
+
+  if envelope.kind is :echo {
+    actions.insert(0, :send(Envelope { ..envelope, kind: :receipt }))
+  }
+
+  actions
 }
 
 // How often a reply has to be asked for before it seems to have been lost, or none if it's never
@@ -41,29 +102,20 @@ const retries_kept = 10
 // `sent` is the stamp that the reply last went out with.
 data Reply { sent: Tick, asker: HostId, asks_left: Size, idle_retries: Size = 0 }
 
-pub type Echoes {
-  pub readonly id: HostId,
+// What one host keeps in order to echo. Only the timer is lost in a crash.
+type Echoes {
+  id: HostId,
   replies: Map<Message, Reply> = Map(),
   heard: Set<HostId> = Set(),  // The hosts that were heard from since the last retry.
+  is_timer_set: Bool = false,
 }
 
-pub fn Echoes.new(id: HostId) -> Echoes { Echoes { id } }
-
-pub fn Echoes.is_empty(self) -> Bool { @replies.is_empty() }
-
-pub spec fn Echoes.keeps(self, envelope: Envelope) -> Bool {
+spec fn Echoes.keeps(self, envelope: Envelope) -> Bool {
   envelope.from == @id and @replies.get(envelope.message)?.sent == envelope.sent
 }
 
-// Notes a packet that has reached this host, and returns the receipt to send for it, if any.
-pub fn Echoes.hear(edit self, packet: Packet) -> Packet? {
-  @heard.add(packet.source())
-  if packet.kind is :receipt { @replies.swap_remove(packet.envelope.message) }
-  if packet.kind is :echo { Packet { ..packet, kind: :receipt } } else { none }
-}
-
 // Notes something that this host has sent because of a message from `asker`.
-pub fn Echoes.note(edit self, asker: HostId, envelope: Envelope) {
+fn Echoes.note(edit self, asker: HostId, envelope: Envelope) {
   require envelope.from == @id
 
   // A host can always hear itself.
@@ -74,17 +126,16 @@ pub fn Echoes.note(edit self, asker: HostId, envelope: Envelope) {
   reply = Reply { sent, asker, asks_left: max(reply.asks_left - 1, 0) }
 }
 
-// Returns the echoes to send. It has to be called once in each retry period, until it's empty.
-pub fn Echoes.retry(edit self, host: Host) -> List<Packet> {
-  claim every packet in result { (old self).keeps(packet.envelope) }
+// Returns the echoes to send now that the timer has fired, and forgets the replies that are idle.
+fn Echoes.retry(edit self, host: Host) -> List<Action> {
+  claim every action in result { action is :send(echo) and (old self).keeps(echo) }
   claim every envelope: Envelope { (old self).keeps(envelope) or not @keeps(envelope) }
 
-  var packets = List<Packet>(), queued = QueuedHosts()
+  var actions = List<Action>(), queued = QueuedHosts()
   for message, edit reply in @replies {
     seems_lost = reply.asks_left == 0 and not @heard.has(reply.asker)
     if seems_lost and is_of_use(message, reply.asker, host, edit queued) {
-      envelope = Envelope { from: @id, sent: reply.sent, message }
-      packets.push(Packet { kind: :echo, envelope })
+      actions.push(:send(Envelope { from: @id, sent: reply.sent, message, kind: :echo }))
     } else {
       reply.idle_retries += 1
     }
@@ -92,7 +143,7 @@ pub fn Echoes.retry(edit self, host: Host) -> List<Packet> {
 
   @replies.retain((_, reply) => reply.idle_retries < retries_kept)
   @heard.clear()
-  packets
+  actions
 }
 
 // The hosts whose jobs are queued for a lock, so that its queue isn't read again for each probe.

@@ -64,6 +64,11 @@ pub fn Fleet.give(edit self, id: HostId, input: Input) -> List<Action> {
     @has_sent(envelope) == ((old self).has_sent(envelope) or result.has(:send(envelope)))
   }
 
+  // Echoes and receipts only come from echoes.stet.
+  claim every action in result {
+    if action is :send(envelope) { envelope.kind is :original }
+  }
+
   proof look_at(@history, id, end_of_time)
   actions = @hosts[id].handle(input)
   spec turn = Turn { input, actions, after: @hosts[id] }

@@ -10,7 +10,11 @@ import ./news { News }
 import ./probes { Probe, Tick, Wait }
 import ./reruns { Rerun }
 
-pub type Timer = work_done(JobId) | pause_done(JobId) | retry
+pub type Timer =
+  | work_done(JobId)
+  | pause_done(JobId)
+  | retry
+  | echo  // echoes.stet sets and handles this one, so that echoes don't shift the retries.
 
 pub type Input =
   | start(JobId, List<Step>, Rerun?)
@@ -75,7 +79,7 @@ pub fn Host.is_pausing(self, id: JobId) -> Bool { @jobs.get(id)?.pause is not no
 
 spec fn are_stamped(actions: [Action], now: Tick) -> Bool {
   every action in actions {
-    if action is :send(envelope) { envelope.sent == now }
+    if action is :send(envelope) { envelope.sent == now and envelope.kind is :original }
   }
 }
 
@@ -265,6 +269,7 @@ pub fn Host.handle(edit self, input: Input) -> List<Action> {
       @ask_about_waits(edit actions)
       @retry(edit actions)
     }
+    :timer(:echo) => panic("this timer is for the host's echoes")
     :restart => @restart(edit actions)
   }
 

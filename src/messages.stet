@@ -16,8 +16,21 @@ pub type Message =
   | question(Request)  // Has this wait ended?
   | answer(to: HostId, Request, has_ended: Bool)
 
+// A receipt carries an echo's envelope back to its sender. echoes.stet has the rule for both.
+pub type EnvelopeKind = original | echo | receipt
+
 // Every message carries its sender's clock, since a wait may be caused by a grant or a release.
-pub data Envelope { from: HostId, sent: Tick, message: Message }
+pub data Envelope { from: HostId, sent: Tick, message: Message, kind: EnvelopeKind = :original }
+
+pub fn Envelope.original(self) -> Envelope { Envelope { ..self, kind: :original } }
+
+pub fn Envelope.source(self) -> HostId {
+  if @kind is :receipt { @message.destination() } else { @from }
+}
+
+pub fn Envelope.destination(self) -> HostId {
+  if @kind is :receipt { @from } else { @message.destination() }
+}
 
 pub fn Message.destination(self) -> HostId {
   match self {

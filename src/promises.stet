@@ -260,7 +260,7 @@ spec fn Host.has_dropped_nothing(self, before: Host, earlier: [Action], actions:
 // Whether the host may do this as it runs its jobs and retries, whatever its input was.
 spec fn Host.is_routine(self, action: Action) -> Bool {
   match action {
-    :send(envelope) => envelope.from == @id and envelope.sent == @clock and @owes(envelope.message)
+    :send(envelope) => action == @send(envelope.message) and @owes(envelope.message)
     :report(_, event) => event is not :aborted
     :set_timer(_, _) => true
   }

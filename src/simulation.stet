@@ -1,8 +1,7 @@
 // Runs a workload in simulated time. It gives the hosts their inputs, carries out their actions,
 // and shows each of their events to the observer.
-import ./echoes { Echoes, Packet }
-import ./fleet { Fleet }
-import ./hosts { Action, Event, Input, Timer }
+import ./echoes { EchoingFleet }
+import ./hosts { Event, Input, Timer }
 import ./ids { HostId, JobId }
 import ./messages { Envelope }
 import ./network { Network, Traffic }
@@ -38,9 +37,8 @@ pub data BrokenRule { at: Duration, violation: Violation }
 
 type Occurrence =
   | start(JobId)
-  | arrive(Packet)
+  | arrive(Envelope)
   | timer(HostId, crash_count: Size, Timer)
-  | echo_timer(HostId, crash_count: Size)
   | crash(HostId)
   | restart(HostId)
 
@@ -53,20 +51,17 @@ type Machine {
   outages: Size = 0,  // How many scripted crashes are under way, since they may overlap.
   crash_count: Size = 0,  // A timer from before the latest crash never fires.
   delayed_jobs: List<JobId> = [],  // Those that came due while it was down.
-  echoes: Echoes,
-  is_echo_timer_set: Bool = false,
 }
 
 fn Machine.is_down(self) -> Bool { @outages > 0 }
 
 fn is_canceled(occurrence: Occurrence, machines: [Machine]) -> Bool {
-  occurrence is :timer(host, crash_count, _) | :echo_timer(host, crash_count)
-    and crash_count != machines[host].crash_count
+  occurrence is :timer(host, crash_count, _) and crash_count != machines[host].crash_count
 }
 
 type Simulation {
   workload: read Workload,
-  fleet: Fleet,
+  fleet: EchoingFleet,
   machines: List<Machine>,
   network: Network,
   observer: Observer = Observer(),
@@ -82,14 +77,9 @@ type Simulation {
 }
   // The network makes up no message, which is all that the fleet's claims ask of it.
   claim every entry in @agenda.items() { is_genuine(entry.occurrence, @fleet) }
-  claim every machine in @machines {
-    every envelope: Envelope {
-      if machine.echoes.keeps(envelope) { @fleet.has_sent(envelope) }
-    }
-  }
 
-spec fn is_genuine(occurrence: Occurrence, fleet: Fleet) -> Bool {
-  if occurrence is :arrive(packet) { fleet.has_sent(packet.envelope) }
+spec fn is_genuine(occurrence: Occurrence, fleet: EchoingFleet) -> Bool {
+  if occurrence is :arrive(envelope) { fleet.has_sent(envelope) }
 }
 
 // Runs until every job has ended or the time is `until`, and tells `watch` of each thing on the
@@ -123,8 +113,8 @@ pub fn run<E>(
 fn Simulation.new(workload: Workload, seed: u64) -> Simulation {
   var simulation = Simulation {
     workload,
-    fleet: Fleet(workload.hosts.size, workload.retry_period),
-    machines: List.filled_by(workload.hosts.size, id => Machine { echoes: Echoes(id) }),
+    fleet: EchoingFleet(workload.hosts.size, workload.retry_period),
+    machines: List.filled(workload.hosts.size, Machine {}),
     network: Network(workload.conditions, seed),
     fates: List.filled(workload.jobs.size, Fate.not_started),
     reruns: List.filled(workload.jobs.size, 0),
@@ -155,8 +145,8 @@ fn Simulation.schedule(edit self, delay: Duration, occurrence: Occurrence) {
 fn Simulation.would_affect_host(self, occurrence: Occurrence) -> Bool {
   match occurrence {
     :start(id) => not @machines[id.host].is_down()
-    :arrive(packet) => not @machines[packet.destination()].is_down()
-    :timer(_, _, _) | :echo_timer(_, _) => not is_canceled(occurrence, @machines)
+    :arrive(envelope) => not @machines[envelope.destination()].is_down()
+    :timer(_, _, _) => not is_canceled(occurrence, @machines)
     :crash(host) => not @machines[host].is_down()
     :restart(host) => @machines[host].outages == 1
   }
@@ -168,15 +158,13 @@ fn Simulation.carry_out(edit self, occurrence: Occurrence) {
   affects_host = @would_affect_host(occurrence)
   match occurrence {
     :start(id) => @start(id)
-    :arrive(packet) => if affects_host { @receive(packet) }
+    :arrive(envelope) => if affects_host { @give(envelope.destination(), :receive(envelope)) }
     :timer(host, _, timer) => if affects_host { @give(host, :timer(timer)) }
-    :echo_timer(host, _) => if affects_host { @echo(host) }
     :crash(host) => {
       if affects_host { @untold.push(:crashed(host)) }
       edit machine = @machines[host]
       machine.outages += 1
       machine.crash_count += 1
-      machine.is_echo_timer_set = false
       @sweep_agenda()
     }
     :restart(host) => {
@@ -208,53 +196,19 @@ fn Simulation.give(edit self, host: HostId, input: Input) {
   proved require if input is :receive(envelope) { @fleet.has_sent(envelope) }
 
   for action in @fleet.give(host, input) {
-    if input is :receive(asking) and action is :send(reply) {
-      @machines[host].echoes.note(asking.from, reply)
+    match action {
+      :send(envelope) => @send(envelope)
+      :set_timer(delay, timer) => @schedule(delay, :timer(host, @machines[host].crash_count, timer))
+      :report(id, event) => @untold.push(:job(id, event))
     }
-
-    @act(host, action)
-  }
-
-  @set_echo_timer(host)
-}
-
-fn Simulation.receive(edit self, packet: Packet) {
-  proved require @fleet.has_sent(packet.envelope)
-
-  host = packet.destination()
-  if @machines[host].echoes.hear(packet) is some(receipt) { @send(receipt) }
-  if packet.kind is not :receipt { @give(host, :receive(packet.envelope)) }
-}
-
-fn Simulation.echo(edit self, host: HostId) {
-  for packet in @machines[host].echoes.retry(@fleet.hosts[host]) { @send(packet) }
-  @machines[host].is_echo_timer_set = false
-  @set_echo_timer(host)
-}
-
-// Echoes have a timer of their own, so that they don't shift the host's retries.
-fn Simulation.set_echo_timer(edit self, host: HostId) {
-  edit machine = @machines[host]
-  if machine.is_echo_timer_set or machine.echoes.is_empty() { return }
-  machine.is_echo_timer_set = true
-  @schedule(@workload.retry_period, :echo_timer(host, machine.crash_count))
-}
-
-fn Simulation.send(edit self, packet: Packet) {
-  proved require @fleet.has_sent(packet.envelope)
-
-  for delay in @network.carry(packet.source(), packet.destination(), @now) {
-    @schedule(delay, :arrive(packet))
   }
 }
 
-fn Simulation.act(edit self, host: HostId, action: Action) {
-  proved require if action is :send(envelope) { @fleet.has_sent(envelope) }
+fn Simulation.send(edit self, envelope: Envelope) {
+  proved require @fleet.has_sent(envelope)
 
-  match action {
-    :send(envelope) => @send(Packet { kind: :original, envelope })
-    :set_timer(delay, timer) => @schedule(delay, :timer(host, @machines[host].crash_count, timer))
-    :report(id, event) => @untold.push(:job(id, event))
+  for delay in @network.carry(envelope.source(), envelope.destination(), @now) {
+    @schedule(delay, :arrive(envelope))
   }
 }
 
@@ -265,11 +219,7 @@ fn Simulation.record(edit self, id: JobId, event: Event) {
   if event is :finished { @end(id, :finished(@now)) }
   if event is :aborted {
     @aborts.push(Abort { at: @now, victim: id, cycle: @observer.broken_cycles[id] })
-    if @fleet.hosts[id.host].is_pausing(id) {
-      @fates[id.number] = :pausing
-    } else {
-      @end(id, :aborted(@now))
-    }
+    if @fleet.is_pausing(id) { @fates[id.number] = :pausing } else { @end(id, :aborted(@now)) }
   }
 }
 
