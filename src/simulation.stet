@@ -74,6 +74,7 @@ type Simulation {
   aborts: List<Abort> = [],
   ended_count: Size = 0,
   untold: List<Happening> = [],
+  cut_off: Duration? = none,
 }
   // The network makes up no message, which is all that the fleet's claims ask of it.
   claim every entry in @agenda.items() { is_genuine(entry.occurrence, @fleet) }
@@ -91,23 +92,33 @@ pub fn run<E>(
   watch: fn(Duration, Happening) fails E,
 ) -> Outcome uses nothing {
   var simulation = Simulation(workload, seed)
-  while simulation.ended_count < workload.jobs.size {
-    entry = simulation.agenda.pop(is_sooner) else break
+  while simulation.advance(until, watch) {}
+  simulation.outcome()
+}
 
-    // The limit is only to blame if it keeps something from happening.
-    if entry.due >= until and simulation.would_affect_host(entry.occurrence) {
-      return simulation.outcome(cut_off: until)
-    }
+// Carries out the next entry of the agenda. Returns false if the run is over instead.
+fn Simulation.advance<E>(
+  edit self,
+  until: Duration,
+  watch: fn(Duration, Happening) fails E,
+) -> Bool {
+  if @ended_count == @workload.jobs.size { return false }
+  entry = @agenda.pop(is_sooner) else return false
 
-    simulation.now = entry.due
-    simulation.carry_out(entry.occurrence)
-    for happening in replace(edit simulation.untold, []) {
-      watch(entry.due, happening)
-      if happening is :job(id, event) { simulation.record(id, event) }
-    }
+  // The limit is only to blame if it keeps something from happening.
+  if entry.due >= until and @would_affect_host(entry.occurrence) {
+    @cut_off = until
+    return false
   }
 
-  simulation.outcome(cut_off: none)
+  @now = entry.due
+  @carry_out(entry.occurrence)
+  for happening in replace(edit @untold, []) {
+    watch(entry.due, happening)
+    if happening is :job(id, event) { @record(id, event) }
+  }
+
+  true
 }
 
 fn Simulation.new(workload: Workload, seed: u64) -> Simulation {
@@ -160,22 +171,28 @@ fn Simulation.carry_out(edit self, occurrence: Occurrence) {
     :start(id) => @start(id)
     :arrive(envelope) => if affects_host { @give(envelope.destination(), :receive(envelope)) }
     :timer(host, _, timer) => if affects_host { @give(host, :timer(timer)) }
-    :crash(host) => {
-      if affects_host { @untold.push(:crashed(host)) }
-      edit machine = @machines[host]
-      machine.outages += 1
-      machine.crash_count += 1
-      @sweep_agenda()
-    }
-    :restart(host) => {
-      @machines[host].outages -= 1
-      if not affects_host { return }
-
-      @untold.push(:restarted(host))
-      @give(host, :restart)
-      for id in replace(edit @machines[host].delayed_jobs, []) { @start(id) }
-    }
+    :crash(host) => @crash(host)
+    :restart(host) => @restart(host)
   }
+}
+
+// A host that's already down has no timers to lose, and only has one more outage to wait out.
+fn Simulation.crash(edit self, host: HostId) {
+  edit machine = @machines[host]
+  if not machine.is_down() { @untold.push(:crashed(host)) }
+  machine.outages += 1
+  machine.crash_count += 1
+  @sweep_agenda()
+}
+
+// Ends one outage. The host only comes back at the end of its last.
+fn Simulation.restart(edit self, host: HostId) {
+  @machines[host].outages -= 1
+  if @machines[host].is_down() { return }
+
+  @untold.push(:restarted(host))
+  @give(host, :restart)
+  for id in replace(edit @machines[host].delayed_jobs, []) { @start(id) }
 }
 
 // Takes out the timers that crashes have canceled. That reads the whole agenda, so it waits until
@@ -228,7 +245,7 @@ fn Simulation.end(edit self, id: JobId, take fate: Fate) {
   @ended_count += 1
 }
 
-fn Simulation.outcome(self, cut_off: Duration?) -> Outcome {
+fn Simulation.outcome(self) -> Outcome {
   fates = List.filled_by(@fates.size, number => {
     if @observer.wait_of(@workload.job_id(number)) is some(edge) {
       :waiting(edge)
@@ -248,6 +265,6 @@ fn Simulation.outcome(self, cut_off: Duration?) -> Outcome {
     aborts: @aborts,
     hosts_down,
     traffic: @network.traffic,
-    cut_off,
+    cut_off: @cut_off,
   }
 }

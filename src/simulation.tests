@@ -498,17 +498,9 @@ test "until a job is aborted, protection changes no start and no lock's turn" {
 // Those are what takes the memory.
 fn largest_agenda(text: Str) -> Int {
   workload = script.parse(text)
-  var simulation = Simulation(workload, 1), largest = 0
-  while simulation.ended_count < workload.jobs.size {
-    largest = max(largest, simulation.agenda.size)
-    entry = simulation.agenda.pop(is_sooner) else panic("a job never ends")
-    simulation.now = entry.due
-    simulation.carry_out(entry.occurrence)
-    for happening in replace(edit simulation.untold, []) {
-      if happening is :job(id, event) { simulation.record(id, event) }
-    }
-  }
-
+  var simulation = Simulation(workload, 1), largest = simulation.agenda.size
+  while simulation.advance(24h, (_, _) => {}) { largest = max(largest, simulation.agenda.size) }
+  expect simulation.fates.all(fate => fate.has_ended())
   largest
 }
 
