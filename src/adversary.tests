@@ -153,7 +153,7 @@ fn Cluster.waiters(self, host: HostId) -> List<JobId> {
   var waiters = List<JobId>()
   for (id, event) in @events {
     if event is :waiting(_) and id.host == host { waiters.push(id) }
-    if event is :locked(_) | :aborted { waiters.retain(other => other != id) }
+    if event is :locked(_) | :aborted(_) { waiters.retain(other => other != id) }
   }
 
   waiters

@@ -129,5 +129,5 @@ pub fn Cluster.outlived_waits(edit self) -> List<Request> {
 }
 
 pub fn Cluster.aborted(self) -> List<Size> {
-  @events.filter_map(((id, event)) => if event is :aborted { id.number } else { none })
+  @events.filter_map(((id, event)) => if event is :aborted(_) { id.number } else { none })
 }

@@ -8,7 +8,7 @@
 // of it, and it can't cause a wrong lock or abort.
 import ./fleet { Fleet }
 import ./hosts { Action, Host, Input }
-import ./ids { HostId, JobId, ResourceId }
+import ./ids { HostId, ResourceId }
 import ./messages { Envelope, Message }
 import ./probes { Tick }
 
@@ -32,8 +32,6 @@ pub fn EchoingFleet.new(host_count: Size, retry_period: Duration) -> EchoingFlee
 pub spec fn EchoingFleet.has_sent(self, envelope: Envelope) -> Bool {
   @fleet.has_sent(envelope.original())
 }
-
-pub fn EchoingFleet.is_pausing(self, id: JobId) -> Bool { @fleet.hosts[id.host].is_pausing(id) }
 
 pub fn EchoingFleet.give(edit self, id: HostId, input: Input) -> List<Action> {
   proved require if input is :receive(envelope) { @has_sent(envelope) }

@@ -3,7 +3,7 @@
 // messages, and restart hosts, as it likes. It only has to prove that it doesn't make a message up.
 //
 // safety/ has the proofs.
-import ./hosts { Action, Host, Input }
+import ./hosts { Action, Host, Input, reports_abort }
 import ./ids { HostId, JobId }
 import ./messages { Envelope }
 import ./safety/cycles {
@@ -35,14 +35,14 @@ pub fn Fleet.give(edit self, id: HostId, input: Input) -> List<Action> {
 
   // A job is aborted only if it's the victim of a cycle that's really there at that moment.
   claim every job: JobId {
-    if result.has(:report(job, :aborted)) { is_victim_of_a_cycle(old @hosts, job) }
+    if reports_abort(result, job) { is_victim_of_a_cycle(old @hosts, job) }
   }
 
   // A cycle loses exactly one job, its victim. No other is aborted, and nothing else ends it.
   claim every cycle: Chain {
     if is_cycle(old @hosts, cycle) {
-      every i in 1..cycle.waits.size { not result.has(:report(cycle.waits[i].job, :aborted)) }
-        and is_cycle(@hosts, cycle) == not result.has(:report(cycle.waits[0].job, :aborted))
+      every i in 1..cycle.waits.size { not reports_abort(result, cycle.waits[i].job) }
+        and is_cycle(@hosts, cycle) == not reports_abort(result, cycle.waits[0].job)
     }
   }
 
@@ -52,7 +52,7 @@ pub fn Fleet.give(edit self, id: HostId, input: Input) -> List<Action> {
       if is_ring(old @hosts, ring)
           and ring.waits[0].job.is_protected
           and not ring.waits[i].job.is_protected {
-        not result.has(:report(ring.waits[0].job, :aborted))
+        not reports_abort(result, ring.waits[0].job)
       }
     }
   } by {
@@ -73,7 +73,7 @@ pub fn Fleet.give(edit self, id: HostId, input: Input) -> List<Action> {
   actions = @hosts[id].handle(input)
   spec turn = Turn { input, actions, after: @hosts[id] }
   prove every job: JobId {
-    if actions.has(:report(job, :aborted)) { is_victim_of_a_cycle(old @hosts, job) }
+    if reports_abort(actions, job) { is_victim_of_a_cycle(old @hosts, job) }
   } by {
     if input is :receive(envelope) {
       confirmed_job_is_on_cycle(@history, end_of_time, job, envelope)
@@ -82,8 +82,8 @@ pub fn Fleet.give(edit self, id: HostId, input: Input) -> List<Action> {
 
   prove every cycle: Chain {
     if is_cycle(old @hosts, cycle) {
-      every i in 1..cycle.waits.size { not actions.has(:report(cycle.waits[i].job, :aborted)) }
-        and is_cycle(@hosts, cycle) == not actions.has(:report(cycle.waits[0].job, :aborted))
+      every i in 1..cycle.waits.size { not reports_abort(actions, cycle.waits[i].job) }
+        and is_cycle(@hosts, cycle) == not reports_abort(actions, cycle.waits[0].job)
     }
   } by {
     cycle_survives_turn(@history, old @hosts, turn, @hosts, cycle)

@@ -35,7 +35,7 @@ pub type Event =
   | relayed_probe(origin: JobId)
   | suspected_cycle
   | ignored_stale_probe
-  | aborted
+  | aborted(is_final: Bool)  // If it isn't final, the job is now in its pause.
 
 // A crash loses only what `restart` resets. The rest stands for what a real host would write to
 // disk before it sends anything.
@@ -75,8 +75,6 @@ pub fn Host.new(id: HostId, retry_period: Duration) -> Host {
   Host { id, retry_period }
 }
 
-pub fn Host.is_pausing(self, id: JobId) -> Bool { @jobs.get(id)?.pause is not none }
-
 spec fn are_stamped(actions: [Action], now: Tick) -> Bool {
   every action in actions {
     if action is :send(envelope) { envelope.sent == now and envelope.kind is :original }
@@ -108,16 +106,22 @@ pub fn Host.handle(edit self, input: Input) -> List<Action> {
   // A confirmed probe aborts its job, and no timer, crash, other job's probe or probe from another
   // wait ever does.
   claim every id: JobId {
-    result.has(:report(id, :aborted)) == (old self).is_confirmed_by(id, input)
+    reports_abort(result, id) == (old self).is_confirmed_by(id, input)
   }
 
   // An aborted job is gone for good, unless it has a next run. Then its pause begins at once.
   claim every id: JobId {
-    if result.has(:report(id, :aborted)) {
+    if reports_abort(result, id) {
       @started.has(id)
         and (old @jobs).get(id) is some(was)
         and identical(@jobs.get(id), was.next_run())
         and @times_pause(id, result)
+    }
+  }
+
+  claim every id: JobId {
+    every is_final: Bool {
+      if result.has(:report(id, :aborted(is_final))) { is_final == not @is_pausing(id) }
     }
   }
 
@@ -131,11 +135,11 @@ pub fn Host.handle(edit self, input: Input) -> List<Action> {
 
   // An abort gives up all that the job has asked for so far, and `has_kept_locks` makes that final.
   claim every id: JobId {
-    if result.has(:report(id, :aborted)) { @wait_of(id) is none and not @holds_a_lock(id) }
+    if reports_abort(result, id) { @wait_of(id) is none and not @holds_a_lock(id) }
   }
 
   claim every request: Request {
-    if result.has(:report(request.job, :aborted)) {
+    if reports_abort(result, request.job) {
       if (old self).waits_for(request) or (old self).has_ended(request) { @has_given_up(request) }
     }
   }
@@ -143,7 +147,7 @@ pub fn Host.handle(edit self, input: Input) -> List<Action> {
   // So what's left over from an earlier run gives no job a lock, takes none, and aborts nobody.
   claim every left_over: Request {
     if (old self).has_given_up(left_over) and input.is_about(left_over) {
-      every id: JobId { not result.has(:report(id, :aborted)) }
+      every id: JobId { not reports_abort(result, id) }
         and every request: Request { @holds(request) == (old self).holds(request) }
     }
   }
@@ -152,7 +156,7 @@ pub fn Host.handle(edit self, input: Input) -> List<Action> {
   claim @has_kept_ended_waits(old self)
   claim if input is :receive(envelope) and envelope.message is :probe_holder(_, probe) {
     if (old self).has_ended(probe.origin) {
-      every id: JobId { not result.has(:report(id, :aborted)) }
+      every id: JobId { not reports_abort(result, id) }
     }
   }
 
@@ -351,7 +355,7 @@ fn Host.receive_probe(edit self, via: Request, probe: Probe, edit actions: List<
       actions.push(@forward(id, next))
     }
     :confirmed => {
-      actions.push(:report(id, :aborted))
+      actions.push(:report(id, :aborted(is_final: not job.has_next_run())))
       @abort(id, edit actions)
     }
   }

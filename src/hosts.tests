@@ -268,14 +268,14 @@ test "an aborted job gives up its locks, pauses, and starts again from its first
   cluster.settle()
   cluster.finish_work(0)
   cluster.settle()
-  expect cluster.latest(0) == :finished and cluster.latest(1) == :aborted
+  expect cluster.latest(0) == :finished and cluster.latest(1) == :aborted(is_final: false)
 
   cluster.finish_pause(1)
   cluster.settle()
   cluster.finish_work(1)
   cluster.settle()
   expect cluster.history(1).last_items(7) == [
-    :aborted,
+    :aborted(is_final: false),
     :started_again(2),
     :waiting(resource(2)),
     :locked(resource(2)),

@@ -36,6 +36,8 @@ pub type Job {
 
 pub fn Job.new(id: JobId, take steps: List<Step>, rerun: Rerun?) -> Job { Job { id, steps, rerun } }
 
+pub fn Job.has_next_run(self) -> Bool { @rerun?.next() is not none }
+
 // Returns the job in the pause that follows an abort, or none if the abort is final.
 pub fn Job.next_run(self) -> Job? {
   claim (result is not none) == (@rerun is some(rerun) and rerun.limit != 0)

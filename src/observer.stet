@@ -41,7 +41,7 @@ pub fn Observer.see(edit self, job: JobId, event: Event) {
       @held[job].swap_remove(resource)
     }
     :finished => @remove(job)
-    :aborted => {
+    :aborted(_) => {
       cycle = @cycle_through(job) else fail Violation { job, rule: :abort_on_cycle }
       if job.is_protected and cycle.any(edge => not edge.waiter.is_protected) {
         fail Violation { job, rule: :spare_protected }

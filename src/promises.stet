@@ -17,6 +17,8 @@ pub spec fn Host.holds_resource(self, id: JobId, resource: ResourceId) -> Bool {
   }
 }
 
+spec fn Host.is_pausing(self, id: JobId) -> Bool { @jobs.get(id)?.pause is not none }
+
 spec fn Host.holds_a_lock(self, id: JobId) -> Bool {
   @jobs.get(id) is some(job) and job.held.size > 0
 }
@@ -79,6 +81,11 @@ pub spec fn Host.may_send(self, message: Message, input: Input) -> Bool {
     :answer(_, wait, has_ended) => has_ended == @has_ended(wait)
     :acquire(_) | :release(_) | :probe_lock(_, _) => @owes(message)
   }
+}
+
+pub spec fn reports_abort(actions: [Action], id: JobId) -> Bool {
+  actions.has(:report(id, :aborted(is_final: true)))
+    or actions.has(:report(id, :aborted(is_final: false)))
 }
 
 pub spec fn Input.brings(self, message: Message) -> Bool {
@@ -261,7 +268,7 @@ spec fn Host.has_dropped_nothing(self, before: Host, earlier: [Action], actions:
 spec fn Host.is_routine(self, action: Action) -> Bool {
   match action {
     :send(envelope) => action == @send(envelope.message) and @owes(envelope.message)
-    :report(_, event) => event is not :aborted
+    :report(_, event) => event is not :aborted(_)
     :set_timer(_, _) => true
   }
 }

@@ -94,7 +94,7 @@ fn describe_event(workload: Workload, event: Event) -> Text {
     :relayed_probe(origin) => "passes on a probe from {workload.job_name(origin)}"
     :suspected_cycle => "gets its probe back, but it met a newer wait, so sends another"
     :ignored_stale_probe => "ignores its own probe from a wait that has ended"
-    :aborted => "gets its probe back with the cycle confirmed, and is aborted"
+    :aborted(_) => "gets its probe back with the cycle confirmed, and is aborted"
   }
 }
 

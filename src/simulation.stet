@@ -234,9 +234,9 @@ fn Simulation.record(edit self, id: JobId, event: Event) {
   if event is :started | :started_again(_) { @fates[id.number] = :working }
   if event is :started_again(_) { @reruns[id.number] += 1 }
   if event is :finished { @end(id, :finished(@now)) }
-  if event is :aborted {
+  if event is :aborted(is_final) {
     @aborts.push(Abort { at: @now, victim: id, cycle: @observer.broken_cycles[id] })
-    if @fleet.is_pausing(id) { @fates[id.number] = :pausing } else { @end(id, :aborted(@now)) }
+    if is_final { @end(id, :aborted(@now)) } else { @fates[id.number] = :pausing }
   }
 }
 

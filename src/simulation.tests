@@ -143,7 +143,7 @@ test "an event that breaks a rule ends the run" {
   job = workload.job_id(0)
   var simulation = Simulation(workload, 1)
   simulation.now = 2s
-  expect simulation.record(job, :aborted) fails BrokenRule {
+  expect simulation.record(job, :aborted(is_final: true)) fails BrokenRule {
     at: 2s,
     violation: Violation { job, rule: :abort_on_cycle },
   }
@@ -214,7 +214,7 @@ test "a victim's probes die out even if its host can't be asked about them" {
     {faults}
     """)
   victim = JobId { number: 3, host: 3 }
-  expect happenings.has((104ms, :job(victim, :aborted)))
+  expect happenings.has((104ms, :job(victim, :aborted(is_final: true))))
   late_origins = happenings.filter_map(((at, happening)) => {
     if at > 5s and happening is :job(_, :relayed_probe(origin)) { origin.number } else { none }
   })
@@ -236,7 +236,7 @@ fn repeated_deadlock(times: Int, lines: Str) -> Text {
 fn pauses_in(text: Str) -> List<Duration> {
   var pauses = List<Duration>(), aborted_at = 0s
   for (at, happening) in happenings_in(text) {
-    if happening is :job(_, :aborted) { aborted_at = at }
+    if happening is :job(_, :aborted(_)) { aborted_at = at }
     if happening is :job(_, :started_again(_)) { pauses.push(at - aborted_at) }
   }
 
@@ -381,9 +381,10 @@ fn follow(
         events.clear()
         pause_began = none
       }
-      :aborted => {
+      :aborted(is_final) => {
         expect events == whole_run(job).first_items(events.size)
-        if line.limit == run - 1 { fate = :aborted(at) } else { pause_began = at }
+        expect is_final == (line.limit == run - 1)
+        if is_final { fate = :aborted(at) } else { pause_began = at }
       }
       :finished => {
         expect events + [event] == whole_run(job)
@@ -599,7 +600,7 @@ test "an ended wait's probe dies out though its link's directions take turns" {
     link a to b at 104ms for 1s: loss 100%
     {link_that_takes_turns()}
     """)
-  expect happenings.any(((at, happening)) => at < 1s and happening is :job(_, :aborted))
+  expect happenings.any(((at, happening)) => at < 1s and happening is :job(_, :aborted(_)))
   late_origins = happenings.filter_map(((at, happening)) => {
     if at > 2m and happening is :job(_, :relayed_probe(origin)) { origin.number } else { none }
   })
