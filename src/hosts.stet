@@ -45,8 +45,9 @@ pub type Host {
   pub readonly clock: Tick = 0,
   started: Set<JobId> = Set(),
   jobs: Map<JobId, Job> = Map(),  // Those that have started and not ended.
-  // The requests that its jobs wait for, in the order in which they asked. One whose wait has ended
-  // stays until the next retry. A retry finds its jobs here, so it pays nothing for the others.
+  // The requests that its jobs wait for, in the order in which they asked. A retry finds its jobs
+  // here, so it pays nothing for the others. One whose wait has ended stays until the next retry or
+  // restart, which both begin by taking those out.
   asked: List<Request> = [],
   pub readonly locks: Map<ResourceId, Lock> = Map(),
   unacknowledged_releases: Set<Request> = Set(),
@@ -266,13 +267,7 @@ pub fn Host.handle(edit self, input: Input) -> List<Action> {
       actions.push(:report(id, :started_again(@jobs[id].run)))
       @run(id, edit actions)
     }
-    :timer(:retry) => {
-      @news.count_retry()
-      @forget_ended_requests()
-      @forget_ended_probes()
-      @ask_about_waits(edit actions)
-      @retry(edit actions)
-    }
+    :timer(:retry) => @retry(edit actions)
     :timer(:echo) => panic("this timer is for the host's echoes")
     :restart => @restart(edit actions)
   }
@@ -381,8 +376,7 @@ fn Host.abort(edit self, id: JobId, edit actions: List<Action>) {
 }
 
 fn Host.forward(self, id: JobId, probe: Probe) -> Action {
-  wait = @jobs[id].wait else panic("only a waiting job forwards probes")
-  @send(:probe_lock(wait.request.resource, probe))
+  @send(:probe_lock(@jobs[id].current_wait().request.resource, probe))
 }
 
 // Runs the job until it has to wait, has work to do, pauses or ends.
@@ -453,64 +447,12 @@ fn Host.release(edit self, request: Request, edit actions: List<Action>) {
   @set_retry(edit actions)
 }
 
-// Sends again all that may have been lost, and keeps the timer going for as long as there's any.
-// This is also what first sends a wait's probe, so most short waits never send one.
 fn Host.retry(edit self, edit actions: List<Action>) {
-  claim @adds_only_routine(old actions, actions)
-  claim every action in old actions { actions.has(action) }
-  claim identical(self, Host { ..old self, is_retry_set: @is_retry_set })
-  claim every message: Message {
-    if @owes(message) { @sends(message, actions) }
-  }
-
-  claim @will_retry() and if @is_retry_set { @has_asked_for_retry(actions) }
-
-  messages = @owed_messages()
-  prove every id: JobId {
-    if @wait_of(id) is some(wait) { messages.has(:acquire(wait.request)) }
-  }
-
-  prove every request in @unacknowledged_releases { messages.has(:release(request)) }
-  for message in messages { actions.push(@send(message)) }
-
-  @is_retry_set = false
-  if not messages.is_empty() { @set_retry(edit actions) }
-}
-
-fn Host.owed_messages(self) -> List<Message> {
-  claim every message in result { @owes(message) }
-  claim every message: Message {
-    if @owes(message) { result.has(message) }
-  }
-
-  var messages = List<Message>()
-  for request in @unacknowledged_releases { messages.push(:release(request)) }
-  for at, asked in @asked {
-    invariant every message in messages { @owes(message) }
-    invariant every request in @unacknowledged_releases { messages.has(:release(request)) }
-    invariant every request in @asked[..at] {
-      if @waits_for(request) { @has_all_for(request.job, messages) }
-    }
-
-    job = @jobs.get(asked.job) else continue
-    wait = job.wait else continue
-    if wait.request != asked { continue }
-    messages.push(:acquire(wait.request))
-
-    // Nobody can be waiting for a job that holds no lock, so it isn't on a cycle.
-    if job.held.is_empty() { continue }
-    probes = wait.probes()
-    for done, probe in probes {
-      invariant every message in messages { @owes(message) }
-      invariant every sent in probes[..done] {
-        messages.has(:probe_lock(wait.request.resource, sent))
-      }
-
-      messages.push(:probe_lock(wait.request.resource, probe))
-    }
-  }
-
-  messages
+  @news.count_retry()
+  @forget_ended_requests()
+  @forget_ended_probes()
+  @ask_about_waits(edit actions)
+  @resend(edit actions)
 }
 
 fn Host.forget_ended_requests(edit self) {
@@ -518,6 +460,8 @@ fn Host.forget_ended_requests(edit self) {
 }
 
 fn Host.forget_ended_probes(edit self) {
+  proved require @waits_for_all_asked()
+
   claim identical(self, Host { ..old self, jobs: @jobs })
   claim every id: JobId {
     if (old @jobs).get(id) is some(was) {
@@ -544,13 +488,15 @@ fn Host.forget_ended_probes(edit self) {
       }
     }
 
-    if edit @jobs.get(asked.job) is some(job) { job.forget_probes_from(@news.ended) }
+    @jobs[asked.job].forget_probes_from(@news.ended)
   }
 }
 
 // Asks about each wait whose probe it relays, unless it has a recent answer. One question does for
 // all of its jobs.
 fn Host.ask_about_waits(self, edit actions: List<Action>) {
+  proved require @waits_for_all_asked()
+
   claim every origin: Request {
     if @relays_for(origin) {
       @news.ongoing.has(origin) or @sends(:question(origin), actions)
@@ -563,6 +509,8 @@ fn Host.ask_about_waits(self, edit actions: List<Action>) {
 }
 
 fn Host.relayed_waits(self) -> Set<Request> {
+  proved require @waits_for_all_asked()
+
   claim every origin: Request {
     if @relays_for(origin) { result.has(origin) }
   }
@@ -575,12 +523,68 @@ fn Host.relayed_waits(self) -> Set<Request> {
       }
     }
 
-    job = @jobs.get(asked.job) else continue
-    wait = job.wait else continue
-    for _, probe in wait.relayed { origins.add(probe.origin) }
+    for _, probe in @jobs[asked.job].current_wait().relayed { origins.add(probe.origin) }
   }
 
   origins
+}
+
+// Sends again all that may have been lost, and keeps the timer going for as long as there's any.
+// This is also what first sends a wait's probe, so most short waits never send one.
+fn Host.resend(edit self, edit actions: List<Action>) {
+  proved require @waits_for_all_asked()
+
+  claim @adds_only_routine(old actions, actions)
+  claim every action in old actions { actions.has(action) }
+  claim identical(self, Host { ..old self, is_retry_set: @is_retry_set })
+  claim every message: Message {
+    if @owes(message) { @sends(message, actions) }
+  }
+
+  claim @will_retry() and if @is_retry_set { @has_asked_for_retry(actions) }
+
+  messages = @owed_messages()
+  prove every id: JobId {
+    if @wait_of(id) is some(wait) { messages.has(:acquire(wait.request)) }
+  }
+
+  prove every request in @unacknowledged_releases { messages.has(:release(request)) }
+  for message in messages { actions.push(@send(message)) }
+
+  @is_retry_set = false
+  if not messages.is_empty() { @set_retry(edit actions) }
+}
+
+fn Host.owed_messages(self) -> List<Message> {
+  proved require @waits_for_all_asked()
+
+  claim every message in result { @owes(message) }
+  claim every message: Message {
+    if @owes(message) { result.has(message) }
+  }
+
+  var messages = List<Message>()
+  for request in @unacknowledged_releases { messages.push(:release(request)) }
+  for at, asked in @asked {
+    invariant every message in messages { @owes(message) }
+    invariant every request in @unacknowledged_releases { messages.has(:release(request)) }
+    invariant every request in @asked[..at] { @has_all_for(request.job, messages) }
+
+    job = @jobs[asked.job]
+    messages.push(:acquire(asked))
+
+    // Nobody can be waiting for a job that holds no lock, so it isn't on a cycle.
+    if job.held.is_empty() { continue }
+    probes = job.current_wait().probes()
+    for done, probe in probes {
+      invariant every message in messages { @owes(message) }
+      invariant every sent in probes[..done] { messages.has(:probe_lock(asked.resource, sent)) }
+
+      messages.push(:probe_lock(asked.resource, probe))
+    }
+  }
+
+  messages
 }
 
 fn Host.set_retry(edit self, edit actions: List<Action>) {
@@ -609,9 +613,10 @@ fn Host.restart(edit self, edit actions: List<Action>) {
 
   claim @will_retry() and if @is_retry_set { @has_asked_for_retry(actions) }
 
+  @forget_ended_requests()
   @forget_relayed_probes()
-  @retry(edit actions)
-  @resume_work(edit actions)
+  @resend(edit actions)
+  @resume_work_and_pauses(edit actions)
 }
 
 fn Host.forget_relayed_probes(edit self) {
@@ -629,7 +634,7 @@ fn Host.forget_relayed_probes(edit self) {
   for _, edit job in @jobs { job.forget_relayed_probes() }
 }
 
-fn Host.resume_work(edit self, edit actions: List<Action>) {
+fn Host.resume_work_and_pauses(edit self, edit actions: List<Action>) {
   claim @has_run_on(old self) and @adds_only_routine(old actions, actions)
   claim @has_dropped_nothing(old self, old actions, actions)
 

@@ -70,6 +70,8 @@ pub fn Job.waits_for(self, request: Request) -> Bool {
   @wait is some(wait) and wait.request == request
 }
 
+pub fn Job.current_wait(self) -> read Wait { @wait else panic("the job isn't waiting") }
+
 // Starts the current step, or the pause before it. An unlock is over at once, and the others last
 // until `accept_grant`, `finish_work` or `finish_pause`.
 pub fn Job.begin_step(edit self, now: Tick) -> Task {

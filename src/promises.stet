@@ -7,6 +7,10 @@ pub spec fn Host.waits_for(self, request: Request) -> Bool {
   @wait_of(request.job) is some(wait) and wait.request == request
 }
 
+spec fn Host.waits_for_all_asked(self) -> Bool {
+  every request in @asked { @waits_for(request) }
+}
+
 pub spec fn Host.holds(self, request: Request) -> Bool {
   @jobs.get(request.job) is some(job) and job.held.has(request)
 }
