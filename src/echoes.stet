@@ -64,6 +64,12 @@ pub fn EchoingFleet.give(edit self, id: HostId, input: Input) -> List<Action> {
 fn EchoingFleet.receive(edit self, id: HostId, envelope: Envelope) -> List<Action> {
   proved require @has_sent(envelope)
 
+  claim every action in result {
+    if action is :send(sent) { @has_sent(sent) }
+  }
+
+  claim every sent: Envelope { @has_sent(sent) or not (old self).has_sent(sent) }
+
   edit echoes = @echoes[id]
   echoes.heard.add(envelope.source())
   if envelope.kind is :receipt {

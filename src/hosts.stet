@@ -1,6 +1,6 @@
 // The rules that every host follows. A host takes one input at a time and answers with actions. It
 // has no ports, doesn't know the time, and learns of other hosts only from their messages.
-part promises
+part guarantees, promises
 
 import ./ids { HostId, JobId, Request, ResourceId }
 import ./jobs { Job, Step }
@@ -76,175 +76,28 @@ pub fn Host.new(id: HostId, retry_period: Duration) -> Host {
   Host { id, retry_period }
 }
 
-spec fn are_stamped(actions: [Action], now: Tick) -> Bool {
-  every action in actions {
-    if action is :send(envelope) { envelope.sent == now and envelope.kind is :original }
-  }
-}
-
 pub fn Host.handle(edit self, input: Input) -> List<Action> {
   require input is not :start(id, _, _) or (id.host == @id and not @started.has(id))
   require input is not :receive(envelope) or envelope.message.destination() == @id
 
-  // Confirming a cycle relies on the clocks: an effect always has a later tick than its cause.
-  claim @clock > old @clock
-  claim if input is :receive(envelope) { @clock > envelope.sent }
-  claim are_stamped(result, @clock)
-
-  // It grants a lock only to the head of its queue, and releases only what a job has given up. A
-  // probe leaves a lock just as it came, and leaves a job only as that job's wait carries it.
-  claim every action in result {
-    if action is :send(envelope) { envelope.from == @id and @may_send(envelope.message, input) }
-  }
-
-  // A job that holds no lock sends no probe, of its own or another's.
-  claim every action in result {
-    if action is :send(envelope) and envelope.message is :probe_lock(resource, probe) {
-      any id: JobId { @carries_to(id, resource, probe) and @holds_a_lock(id) }
-    }
-  }
-
-  // A confirmed probe aborts its job, and no timer, crash, other job's probe or probe from another
-  // wait ever does.
-  claim every id: JobId {
-    reports_abort(result, id) == (old self).is_confirmed_by(id, input)
-  }
-
-  // An aborted job is gone for good, unless it has a next run. Then its pause begins at once.
-  claim every id: JobId {
-    if reports_abort(result, id) {
-      @started.has(id)
-        and (old @jobs).get(id) is some(was)
-        and identical(@jobs.get(id), was.next_run())
-        and @times_pause(id, result)
-    }
-  }
-
-  claim every id: JobId {
-    every is_final: Bool {
-      if result.has(:report(id, :aborted(is_final))) { is_final == not @is_pausing(id) }
-    }
-  }
-
-  // Only its timer ends a pause. A crash begins it again in full, and uses up none of the limit.
-  claim every id: JobId {
-    if (old self).is_pausing(id) and input != :timer(:pause_done(id)) {
-      identical(@jobs.get(id), (old @jobs).get(id))
-        and if input is :restart { @times_pause(id, result) }
-    }
-  }
-
-  // An abort gives up all that the job has asked for so far, and `has_kept_locks` makes that final.
-  claim every id: JobId {
-    if reports_abort(result, id) { @wait_of(id) is none and not @holds_a_lock(id) }
-  }
-
-  claim every request: Request {
-    if reports_abort(result, request.job) {
-      if (old self).waits_for(request) or (old self).has_ended(request) { @has_given_up(request) }
-    }
-  }
-
-  // So what's left over from an earlier run gives no job a lock, takes none, and aborts nobody.
-  claim every left_over: Request {
-    if (old self).has_given_up(left_over) and input.is_about(left_over) {
-      every id: JobId { not reports_abort(result, id) }
-        and every request: Request { @holds(request) == (old self).holds(request) }
-    }
-  }
-
-  // An ended wait never comes back, and its probes abort nobody, whatever the job does next.
-  claim @has_kept_ended_waits(old self)
-  claim if input is :receive(envelope) and envelope.message is :probe_holder(_, probe) {
-    if (old self).has_ended(probe.origin) {
-      every id: JobId { not reports_abort(result, id) }
-    }
-  }
-
-  claim @id == old @id
-  claim @has_kept_locks(old self, input)
-  claim @has_kept_waits(old self, input)
-  claim @has_kept_probes(old self, input)
+  // guarantees.stet spells out each of these rules.
+  claim @stamps_messages(old self, input, result)
   claim @follows_rules(old self, input, result)
 
-  // No request is forgotten before its release is acknowledged, even in a crash.
-  claim every request: Request {
-    if (old self).answers_for(request) { @answers_for(request) or input.brings(:released(request)) }
-  }
+  // Locks and probes.
+  claim @keeps_queues(old self, input)
+  claim @serves_requests(old self, input, result)
+  claim @routes_probes(input, result)
 
-  // A retry sends all that's owed, apart from the probes of waits that it has heard have ended. So
-  // does a restart, apart from any probes.
-  claim every message: Message {
-    if (old self).owes(message) and not (old self).knows_is_stale(message) {
-      if input is :timer(:retry) or (input is :restart and message is not :probe_lock(_, _)) {
-        @sends(message, result)
-      }
-    }
-  }
+  // Aborts and reruns.
+  claim aborts_just_the_confirmed(old self, input, result)
+  claim @gives_up_on_abort(old self, result)
+  claim @pauses_between_runs(old self, input, result)
 
-  // It takes a wait for ended just if a message has said so, and never forgets.
-  claim every wait: Request {
-    @news.ended.has(wait) == ((old @news).ended.has(wait) or input.tells_end_of(wait))
-  }
-
-  // A retry drops each probe that it relays for such a wait, and asks about any other unless it has
-  // a recent answer. Every question is answered.
-  claim if input is :timer(:retry) {
-    every origin: Request {
-      if @relays_for(origin) {
-        not @news.ended.has(origin)
-          and (@news.ongoing.has(origin) or @sends(:question(origin), result))
-      }
-    }
-  }
-
-  claim if input is :receive(envelope) and envelope.message is :question(wait) {
-    @sends(:answer(envelope.from, wait, @has_ended(wait)), result)
-  }
-
-  // The timer runs for as long as anything is owed, and is set again once it fires or is canceled.
-  claim if (old self).will_retry() or input is :timer(:retry) | :restart { @will_retry() }
-  claim if @is_retry_set and (not old @is_retry_set or input is :timer(:retry) | :restart) {
-    @has_asked_for_retry(result)
-  }
-
-  // A lock changes only by its own rules, so a host never forgets a queue or a late request.
-  claim every resource, was in old @locks {
-    @locks.get(resource) is some(lock) and has_kept_queue(lock, was, input)
-  }
-
-  // No request or release is ignored. A released request is out of the queue, even if it never held
-  // the lock, so an aborted job can't be left to block those behind it.
-  claim if input is :receive(envelope) and envelope.message is :acquire(request) {
-    @locks.get(request.resource) is some(lock) and not lock.is_new(request)
-  }
-
-  claim if input is :receive(envelope) and envelope.message is :release(request) {
-    @locks.get(request.resource) is some(lock)
-      and not lock.is_new(request)
-      and not lock.queue.has(request)
-  }
-
-  // A lock tells its new holder, answers every repeat, and sends each probe on to its holder.
-  claim every request: Request {
-    if @has_granted(request) {
-      if input.brings(:acquire(request)) or not (old self).has_granted(request) {
-        @sends(:grant(request), result)
-      }
-    }
-  }
-
-  claim if input is :receive(envelope) and envelope.message is :release(request) {
-    @sends(:released(request), result) and not @has_granted(request)
-  }
-
-  claim if input is :receive(envelope) and envelope.message is :probe_lock(resource, probe) {
-    every via: Request {
-      if @has_granted(via) and via.resource == resource {
-        @sends(:probe_holder(via, probe), result)
-      }
-    }
-  }
+  // Messages that are lost or late.
+  claim @resends_what_it_owes(old self, input, result)
+  claim @ignores_leftovers(old self, input, result)
+  claim @drops_ended_probes(old self, input, result)
 
   if input is :receive(envelope) { @clock = max(@clock, envelope.sent) }
   @clock += 1
@@ -448,6 +301,10 @@ fn Host.release(edit self, request: Request, edit actions: List<Action>) {
 }
 
 fn Host.retry(edit self, edit actions: List<Action>) {
+  claim every action in actions {
+    (old actions).has(action) or @is_question(action) or @is_routine(action)
+  }
+
   @news.count_retry()
   @forget_ended_requests()
   @forget_ended_probes()
@@ -497,6 +354,7 @@ fn Host.forget_ended_probes(edit self) {
 fn Host.ask_about_waits(self, edit actions: List<Action>) {
   proved require @waits_for_all_asked()
 
+  claim every action in actions { (old actions).has(action) or @is_question(action) }
   claim every origin: Request {
     if @relays_for(origin) {
       @news.ongoing.has(origin) or @sends(:question(origin), actions)

@@ -122,7 +122,11 @@ fn Wait.pass_on(self, probe: Probe) -> Probe? {
 // Judges a probe that has come by way of a lock that this wait's job holds.
 pub fn Wait.receive(edit self, probe: Probe, now: Tick) -> Verdict {
   claim @request == old @request and @began == old @began
-  claim (result is :confirmed) == (probe == (old self).own_probe())
+
+  // Neither another job's probe nor one from another wait of this job can end this wait.
+  claim (result is :confirmed)
+    == (probe.origin == @request and probe.launched == old @launched and not probe.met_newer_wait)
+
   claim if result is :relayed(next) {
     (old self).pass_on(probe) == next and @relayed.get(probe.origin.job) == next
   }
@@ -146,9 +150,6 @@ pub fn Wait.receive(edit self, probe: Probe, now: Tick) -> Verdict {
   claim if (old self).pass_on(probe) is not none {
     @relayed.get(probe.origin.job) is some(kept) and kept.launched >= probe.launched
   }
-
-  // Neither another job's probe nor one from another wait of this job can end this wait.
-  claim if result is :confirmed { probe.origin == @request and not probe.met_newer_wait }
 
   if probe.origin.job != @request.job { return @relay(probe) }
   if probe.origin != @request { return :stale }

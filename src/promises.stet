@@ -201,17 +201,6 @@ pub spec fn Host.has_kept_probes(self, before: Host, input: Input) -> Bool {
   }
 }
 
-// All that the proofs about many hosts know of one host's turn.
-pub spec fn Host.follows_rules(self, before: Host, input: Input, actions: [Action]) -> Bool {
-  @id == before.id
-    and @has_kept_locks(before, input)
-    and @has_kept_waits(before, input)
-    and @has_kept_probes(before, input)
-    and every action in actions {
-      if action is :send(envelope) { @may_send(envelope.message, input) }
-    }
-}
-
 // The request may be in a lock's queue, and this host has yet to get it out again.
 spec fn Host.answers_for(self, request: Request) -> Bool {
   @waits_for(request) or @holds(request) or @owes(:release(request))
@@ -220,6 +209,10 @@ spec fn Host.answers_for(self, request: Request) -> Bool {
 // Whether the job's unacknowledged releases all come from this step or earlier ones.
 spec fn Host.releases_up_to(self, id: JobId, step: Size) -> Bool {
   every request in @unacknowledged_releases { request.job != id or request.step <= step }
+}
+
+spec fn Host.is_stamped(self, envelope: Envelope) -> Bool {
+  envelope.from == @id and envelope.sent == @clock and envelope.kind is :original
 }
 
 spec fn Host.sends(self, message: Message, actions: [Action]) -> Bool {
@@ -271,10 +264,14 @@ spec fn Host.has_dropped_nothing(self, before: Host, earlier: [Action], actions:
 // Whether the host may do this as it runs its jobs and retries, whatever its input was.
 spec fn Host.is_routine(self, action: Action) -> Bool {
   match action {
-    :send(envelope) => action == @send(envelope.message) and @owes(envelope.message)
+    :send(envelope) => @is_stamped(envelope) and @owes(envelope.message)
     :report(_, event) => event is not :aborted(_)
     :set_timer(_, _) => true
   }
+}
+
+spec fn Host.is_question(self, action: Action) -> Bool {
+  action is :send(envelope) and envelope.message is :question(_) and @is_stamped(envelope)
 }
 
 spec fn Host.adds_only_routine(self, before: [Action], after: [Action]) -> Bool {
