@@ -100,7 +100,7 @@ test "whatever the network does, each abort is fair and every job ends" (seed: u
   _ = run_against_adversary(edit rng)
 }
 
-test "the same holds over many fixed runs, which have plenty of cycles" {
+test "in 10,000 fixed runs with plenty of cycles, each abort is fair and every job ends" {
   set_time_limit(120s)
   var rng = random.new(1), aborted = 0
   for _ in 0..10_000 { aborted += run_against_adversary(edit rng) }
@@ -114,7 +114,7 @@ test "whatever is left over from earlier runs, each abort is fair and every job 
   _ = run_against_adversary(edit rng, always_rerun)
 }
 
-test "the same holds over many fixed runs, which have plenty of reruns" {
+test "in 5,000 fixed runs with plenty of reruns, each abort is fair and every job finishes" {
   set_time_limit(120s)
   var rng = random.new(1), aborted = 0
   for _ in 0..5000 { aborted += run_against_adversary(edit rng, always_rerun) }
