@@ -19,34 +19,36 @@ fn run_tool(arguments: Str, input: Str = "") -> CommandResult {
   result
 }
 
+// Two jobs that deadlock on one host, and the same two with a host each.
 const pair = """
-  host a: r
-  host b: s
-  job old on a: lock r, work 10ms, lock s
-  job young on b: lock s, work 10ms, lock r
+  host a: x, y
+  job old on a: lock x, work 10ms, lock y, work 30ms
+  job young on a: lock y, work 10ms, lock x, work 5ms
   """
+
+const remote_pair = pair.replace("x, y", "x\nhost b: y").replace("young on a", "young on b")
 
 test "the report says who was aborted, and on what cycle" {
   stdout = """
     young was aborted at 102ms, as the youngest job on this cycle:
-      young waits for r, held by old
-      old waits for s, held by young
+      young waits for x, held by old
+      old waits for y, held by young
 
     JOB    HOST  START  OUTCOME
-    old    a     0s     finished at 103ms
+    old    a     0s     finished at 133ms
     young  b     0s     aborted at 102ms
 
     Jobs: 1 finished, 1 aborted, 0 unfinished
     Messages: 11 sent, 0 lost, 0 repeated
 
     """
-  expect run_tool("-", pair) == CommandResult { stdout }
+  expect run_tool("-", remote_pair) == CommandResult { stdout }
 }
 
 test "jobs that can't finish are reported, with exit code 1" {
   stdout = """
     JOB    HOST  START  OUTCOME
-    old    a     0s     still waits for s, held by young
+    old    a     0s     still waits for y, held by young
     young  b     0s     still has work to do
     late   b     1s     not started
 
@@ -56,7 +58,7 @@ test "jobs that can't finish are reported, with exit code 1" {
     Stopped at 2s, the limit set by --until
 
     """
-  expect run_tool("- --until 2s", "{pair}\njob late on b at 1s\ncrash b at 5ms")
+  expect run_tool("- --until 2s", "{remote_pair}\njob late on b at 1s\ncrash b at 5ms")
     == CommandResult { exit_code: 1, stdout }
 }
 
@@ -125,21 +127,21 @@ test "a seed gives the same run each time, and another seed another" {
 test "the trace shows each lap and crash, and then the same report" {
   trace = """
           0s  a: old starts
-          0s  a: old asks for r
+          0s  a: old asks for x
           0s  b: young starts
-          0s  b: young asks for s
-          0s  a: old locks r
-          0s  b: young locks s
-        10ms  a: old asks for s
-        10ms  b: young asks for r
+          0s  b: young asks for y
+          0s  a: old locks x
+          0s  b: young locks y
+        10ms  a: old asks for y
+        10ms  b: young asks for x
         50ms  a: crashes
         70ms  a: restarts
        101ms  a: old passes on a probe from young
        102ms  b: young gets its probe back with the cycle confirmed, and is aborted
-       103ms  a: old locks s
-       103ms  a: old finishes
+       103ms  a: old locks y
+       133ms  a: old finishes
     """
-  input = "{pair}\ncrash a at 50ms for 20ms"
+  input = "{remote_pair}\ncrash a at 50ms for 20ms"
   expect run_tool("- --trace", input).stdout == "{trace}\n\n{run_tool("-", input).stdout}"
 }
 
@@ -240,18 +242,7 @@ test "names may contain #, and their deadlock is found" {
   expect run_tool("-", input) == CommandResult { stdout }
 }
 
-test "a # that touches a word doesn't begin a comment" {
-  problem = "expected 'lock RESOURCE', 'unlock RESOURCE' or 'work TIME', not 'lock row# a comment'"
-  expect run_tool("-", "host db: row\njob j on db: lock row# a comment\n")
-    == CommandResult { exit_code: 2, stderr: "deadlock: line 2: {problem}\n" }
-}
-
-test "lines may end in CR LF, but not in a carriage return alone" {
-  expect run_tool("-", "# a comment\rhost a: x\rjob j on a: lock x\r") == CommandResult {
-    exit_code: 2,
-    stderr: "deadlock: line 1: the line has more text after a carriage return\n",
-  }
-
+test "lines may end in CR LF" {
   stdout = """
     JOB  HOST  START  OUTCOME
     j    a     0s     finished at 0s
@@ -265,12 +256,7 @@ test "lines may end in CR LF, but not in a carriage return alone" {
 }
 
 test "an aborted job pauses and runs again" {
-  input = """
-    host a: x, y
-    job old on a: lock x, work 10ms, lock y, work 30ms
-    job young on a: lock y, work 10ms, lock x, work 5ms
-    rerun: after 50ms
-    """
+  input = "{pair}\nrerun: after 50ms"
   stdout = """
           0s  a: old starts
           0s  a: old asks for x
@@ -310,9 +296,7 @@ test "an aborted job pauses and runs again" {
 test "a job keeps its age on a rerun, so one that was due later is the victim" {
   input = """
     rerun: after 50ms
-    host a: x, y
-    job old on a: lock x, work 10ms, lock y, work 30ms
-    job young on a: lock y, work 10ms, lock x, work 5ms
+    {pair}
     job late on a at 140ms: lock x, work 35ms, lock y
     """
   stdout = """
@@ -371,19 +355,6 @@ test "a job in its pause is unfinished, and its rerun isn't counted yet" {
   expect run_tool("- --until 250ms", input) == CommandResult { exit_code: 1, stdout }
 }
 
-test "a second rerun line for one job is refused" {
-  input = """
-    host a: x, y
-    job old on a: lock x, work 10ms, lock y, work 30ms
-    job young on a: lock y, work 10ms, lock x, work 5ms
-    rerun young: after 1s
-    rerun: after 1s
-    rerun young: after 2s
-    """
-  stderr = "deadlock: line 6: there's already a rerun line for 'young'\n"
-  expect run_tool("-", input) == CommandResult { exit_code: 2, stderr }
-}
-
 test "each job's pauses double on their own, up to the longest" {
   input = """
     host a: x, y, p, q
@@ -428,17 +399,6 @@ test "each job's pauses double on their own, up to the longest" {
   expect run_tool("-", input) == CommandResult { stdout }
 }
 
-test "a longest pause that's shorter than the first is refused" {
-  input = """
-    host a: x, y
-    job old on a: lock x, work 10ms, lock y, work 30ms
-    job young on a: lock y, work 10ms, lock x, work 5ms
-    rerun: after 2s, double up to 1s
-    """
-  stderr = "deadlock: line 4: 'double up to' can't be shorter than 'after'\n"
-  expect run_tool("-", input) == CommandResult { exit_code: 2, stderr }
-}
-
 test "an abort is final once the job's limit is used up" {
   input = """
     host a: x, y, p, q
@@ -477,13 +437,7 @@ test "an abort is final once the job's limit is used up" {
 }
 
 test "a crash begins a pause again, and uses up none of the limit" {
-  input = """
-    host a: x, y
-    job old on a: lock x, work 10ms, lock y, work 30ms
-    job young on a: lock y, work 10ms, lock x, work 5ms
-    rerun young: after 50ms, double up to 1s, limit 1
-    crash a at 140ms for 1s
-    """
+  input = "{pair}\nrerun young: after 50ms, double up to 1s, limit 1\ncrash a at 140ms for 1s"
   stdout = """
     young was aborted at 100ms, as the youngest job on this cycle:
       young waits for x, held by old
@@ -502,12 +456,7 @@ test "a crash begins a pause again, and uses up none of the limit" {
 }
 
 test "a protected job is passed over, even if that leaves only the oldest" {
-  input = """
-    host a: x, y
-    job old on a: lock x, work 10ms, lock y, work 30ms
-    job young on a: lock y, work 10ms, lock x, work 5ms
-    protect young
-    """
+  input = "{pair}\nprotect young"
   stdout = """
     old was aborted at 100ms, as the youngest unprotected job on this cycle:
       old waits for y, held by young
@@ -589,13 +538,7 @@ test "an abort only says 'unprotected' if a younger job was passed over" {
 }
 
 test "a job that's aborted in a protected one's place is run again" {
-  input = """
-    host a: x, y
-    job old on a: lock x, work 10ms, lock y, work 30ms
-    job young on a: lock y, work 10ms, lock x, work 5ms
-    protect young
-    rerun: after 50ms
-    """
+  input = "{pair}\nprotect young\nrerun: after 50ms"
   stdout = """
     old was aborted at 100ms, as the youngest unprotected job on this cycle:
       old waits for y, held by young
@@ -647,74 +590,8 @@ test "a protected job starts in its turn, and waits its turn for a lock" {
   expect run_tool("- --trace", input) == CommandResult { stdout }
 }
 
-test "a protect line before its job is refused" {
-  input = """
-    host a: x
-    protect late
-    job late on a: lock x
-    """
-  stderr = "deadlock: line 2: no earlier line declares the job 'late'\n"
-  expect run_tool("-", input) == CommandResult { exit_code: 2, stderr }
-}
-
-test "a second protect line for one job is refused" {
-  input = """
-    host a: x, y
-    job old on a: lock x, work 10ms, lock y, work 30ms
-    job young on a: lock y, work 10ms, lock x, work 5ms
-    protect young
-    rerun: after 1s
-    protect young
-    """
-  stderr = "deadlock: line 6: there's already a protect line for 'young'\n"
-  expect run_tool("-", input) == CommandResult { exit_code: 2, stderr }
-}
-
-test "a word after a protect line's name is refused" {
-  input = """
-    host a: x, y
-    job old on a: lock x, work 10ms, lock y, work 30ms
-    job young on a: lock y, work 10ms, lock x, work 5ms
-    protect young always
-    """
-  stderr = "deadlock: line 4: expected 'protect JOB'\n"
-  expect run_tool("-", input) == CommandResult { exit_code: 2, stderr }
-}
-
 test "a cycle of protected jobs loses its youngest, in the usual words" {
-  expect run_tool("-", "{pair}\nprotect old\nprotect young") == run_tool("-", pair)
-}
-
-test "a network line that names loss twice is refused" {
-  input = """
-    host a
-    host b: x
-    job j on a: lock x
-    network: loss 100%, delay 5ms, loss 0%
-    """
-  stderr = "deadlock: line 4: the line has 'loss' twice\n"
-  expect run_tool("-", input) == CommandResult { exit_code: 2, stderr }
-}
-
-test "a link line that names delay twice is refused, even with equal values" {
-  input = """
-    host a
-    host b: x
-    link a to b at 1s for 2s: delay 5ms, delay 5ms
-    job j on a: lock x
-    """
-  stderr = "deadlock: line 3: the line has 'delay' twice\n"
-  expect run_tool("-", input) == CommandResult { exit_code: 2, stderr }
-}
-
-test "a network line that names repeat twice is refused" {
-  input = """
-    network: repeat 5%, loss 1%, repeat 10%
-    host a: x
-    job j on a: lock x
-    """
-  stderr = "deadlock: line 1: the line has 'repeat' twice\n"
-  expect run_tool("-", input) == CommandResult { exit_code: 2, stderr }
+  expect run_tool("-", "{remote_pair}\nprotect old\nprotect young") == run_tool("-", remote_pair)
 }
 
 test "a later network line wins over a link line" {
@@ -906,13 +783,7 @@ test "crashes that touch are one outage, and a job that's due meanwhile starts a
 }
 
 test "a cycle on one host loses its youngest job if both are protected" {
-  input = """
-    host a: x, y
-    job old on a: lock x, work 10ms, lock y, work 30ms
-    job young on a: lock y, work 10ms, lock x, work 5ms
-    protect young
-    protect old
-    """
+  input = "{pair}\nprotect young\nprotect old"
   stdout = """
     young was aborted at 100ms, as the youngest job on this cycle:
       young waits for x, held by old
@@ -968,27 +839,53 @@ test "no job is said to hold a resource whose release hasn't arrived" {
   expect run_tool("- --until 250ms", input) == CommandResult { exit_code: 1, stdout }
 }
 
-test "a job may lock a resource again only once it has unlocked it" {
-  input = "host a: x\njob j on a: lock x, unlock x, lock x\njob k on a: lock x, work 1s, lock x\n"
-  stderr = "deadlock: line 3: the job already holds 'x'\n"
-  expect run_tool("-", input) == CommandResult { exit_code: 2, stderr }
+// The problem that the tool names as it refuses the script, with exit code 2 and no other output.
+fn refusal(lines: [Str]) -> Text {
+  result = run_tool("-", lines.join("\n"))
+  expect result.exit_code == 2 and result.stdout == ""
+  result.stderr.strip_prefix("deadlock: ")?.strip_suffix("\n") else panic("not the usual form")
 }
 
-test "a time that isn't whole milliseconds is refused, after a byte-order mark too" {
-  input = "\u{feff}host a\njob j on a: work 1.5s\njob k on a: work 1.5ms\n"
-  problem = "expected a time in whole milliseconds, such as 20ms or 1.5s, not '1.5ms'"
-  expect run_tool("-", input)
-    == CommandResult { exit_code: 2, stderr: "deadlock: line 3: {problem}\n" }
+test refusal {
+  // Lines and comments
+  ["# a comment\rhost a: x\rjob j on a: lock x\r"]            =>
+    "line 1: the line has more text after a carriage return"
+  ["host db: row", "job j on db: lock row# a comment"]        =>
+    "line 2: expected 'lock RESOURCE', 'unlock RESOURCE' or 'work TIME', not 'lock row# a comment'"
+
+  // Hosts and jobs
+  ["host a", "host a"]                                        => "line 2: there's already a host named 'a'"
+  ["host a: x", "job j on a: lock x, unlock x, lock x", "job k on a: lock x, work 1s, lock x"] =>
+    "line 3: the job already holds 'x'"
+  ["\u{feff}host a", "job j on a: work 1.5s", "job k on a: work 1.5ms"] =>
+    "line 3: expected a time in whole milliseconds, such as 20ms or 1.5s, not '1.5ms'"
+
+  // Faults
+  ["host a", "host b: x", "job j on a: lock x", "network: loss 100%, delay 5ms, loss 0%"] =>
+    "line 4: the line has 'loss' twice"
+  ["host a", "host b: x", "link a to b at 1s for 2s: delay 5ms, delay 5ms", "job j on a: lock x"] =>
+    "line 3: the line has 'delay' twice"
+  ["network: repeat 5%, loss 1%, repeat 10%", "host a: x", "job j on a: lock x"] =>
+    "line 1: the line has 'repeat' twice"
+
+  // Reruns
+  [pair, "rerun young: after 1s", "rerun: after 1s", "rerun young: after 2s"] =>
+    "line 6: there's already a rerun line for 'young'"
+  [pair, "rerun: after 2s, double up to 1s"]                  =>
+    "line 4: 'double up to' can't be shorter than 'after'"
+
+  // Protection
+  ["host a: x", "protect late", "job late on a: lock x"]      =>
+    "line 2: no earlier line declares the job 'late'"
+  [pair, "protect young", "rerun: after 1s", "protect young"] =>
+    "line 6: there's already a protect line for 'young'"
+  [pair, "protect young always"]                              => "line 4: expected 'protect JOB'"
 }
 
-test "bad input is refused with exit code 2" {
+test "a missing file, one that isn't text and a bad option are refused with exit code 2" {
   with_tool(() => {
     expect run_command("x")
       == CommandResult { exit_code: 2, stderr: "deadlock: \"x\": no such file or folder\n" }
-    expect run_command("-", input: "host a\nhost a") == CommandResult {
-      exit_code: 2,
-      stderr: "deadlock: line 2: there's already a host named 'a'\n",
-    }
 
     write_file("binary", [u8(0xff)])
     expect run_command("binary")
