@@ -1,10 +1,10 @@
 // Reads an operator's script. Each line is a statement, and some go on to a colon and a list.
 // README.md has the statements.
-import time
 import ./ids { HostId, ResourceId }
 import ./jobs { Step }
 import ./network { Condition, Delay, Fault, FaultKind, Percent, Period, kind_of }
 import ./reruns { Rerun }
+import ./times
 import ./workloads { Crash, PlannedJob, Workload }
 
 pub data ScriptError { line_number: Size, problem: Text }
@@ -288,39 +288,8 @@ fn parse_period(words: [Str]) -> Period {
   }
 }
 
-// The library rounds down to the microsecond. That takes a negative time away from zero, so the two
-// signs give the same length only if nothing was rounded.
-fn exact_length(word: Str) -> Duration? {
-  length = try time.parse_duration(word)
-  negated = try time.parse_duration("-{word.trim_prefix("+").trim_prefix("-")}")
-  if length.abs() == negated.abs() { length } else { none }
-}
-
-const digits = ascii_set("0123456789")
-
-// No longer fraction of any unit, even of a year, comes to whole milliseconds.
-const max_places = 10
-
-// The library drops whatever is finer than a nanosecond, for both signs alike. So a fraction's last
-// digit, apart from zeros, has to make a difference.
-fn has_ignored_digit(word: Str) -> Bool {
-  for point, byte in word.bytes {
-    if byte != '.' { continue }
-    end = word.bytes.skip(point + 1, digits)
-    places = word[point + 1..end].trim_end_chars("0").size
-    if places == 0 { continue }
-
-    shortened = "{word[..point + places]}0{word[end..]}"
-    if places > max_places or exact_length(shortened) == exact_length(word) { return true }
-  }
-
-  false
-}
-
 fn parse_time(word: Str) -> Duration {
-  if exact_length(word) is some(length) and length >= 0s and length.micros() % 1000 == 0 {
-    if not has_ignored_digit(word) { return length }
+  times.parse_exactly(word) else fail Problem {
+    text: "expected a time in whole milliseconds, such as 20ms or 1.5s, not '{word}'",
   }
-
-  fail Problem { text: "expected a time in whole milliseconds, such as 20ms or 1.5s, not '{word}'" }
 }

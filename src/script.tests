@@ -1,4 +1,3 @@
-import decimal
 import ./network { Network }
 
 test "a script with every kind of statement" {
@@ -203,35 +202,6 @@ test "whatever settings a line lists, it's refused or each one's value makes a d
     changed[at] = other_value
     expect effect_of(head, changed) is some(other) and other != effect
   }
-}
-
-// The same time in each of the ways that it may be written.
-fn spellings(ns: Int) -> List<Text> {
-  seconds = decimal.text(ns, 9)
-  ["{ns}ns", "+{ns}ns", "{decimal.text(ns, 6)}ms", "{seconds}s", "{seconds}sec", "PT{seconds}S"]
-}
-
-test "a time is read exactly if it's whole milliseconds, and is refused if not" (ms: u32) {
-  extra_ns = each(0, 1, 999, 1000, 999_999)
-  for word in spellings(Int(ms) * 1_000_000 + extra_ns) {
-    if extra_ns == 0 {
-      expect parse_time(word) == Duration.from_ms(ms)
-    } else {
-      expect parse_time(word) fails Problem { .. }
-    }
-  }
-}
-
-test "however many zeros follow a time's point, a digit after them isn't ignored" {
-  (before, unit) = each(("1", "ms"), ("1", "s"), ("1.5m1", "s"), ("1", "m30s"), ("PT1", "S"))
-  zeros = "0".repeat(each(5..40))
-  expect parse_time("{before}.{zeros}{unit}") == parse_time("{before}{unit}")
-  expect parse_time("{before}.{zeros}1{unit}") fails Problem { .. }
-}
-
-test "a long fraction is read just if it comes to whole milliseconds" {
-  expect parse_time("0.0009765625d") == 84_375ms
-  expect parse_time(each("0.0166666666667m", "1000000.1ns", "1000.0001us")) fails Problem { .. }
 }
 
 test "a delay has just the two times that were written, with two dots between them" (a: u8, b: u8) {
