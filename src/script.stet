@@ -231,14 +231,20 @@ fn Parser.add_condition(edit self, link: (HostId, HostId)?, when: [Str], items: 
     fail Problem { text: "expected a colon and at least one fault" }
   }
 
-  faults = items.map(item => parse_fault(item))
-  for kind in FaultKind.all {
-    if faults.count(fault => kind_of(fault) == kind) > 1 {
-      fail Problem { text: "the line has '{kind.name}' twice" }
-    }
+  @workload.conditions.push(Condition { link, period, faults: parse_faults(items) })
+}
+
+// Returns them in the order of their kinds, which is also the order in which repeats are refused.
+fn parse_faults(items: [Str]) -> List<Fault> {
+  var faults = items.map(item => parse_fault(item))
+  faults.sort_by(fault => Int(kind_of(fault)))
+  var by_kind: List<Fault?> = FaultKind.all.map(_ => none)
+  for fault in faults {
+    kind = kind_of(fault)
+    set_once(edit by_kind[Int(kind)], fault, kind.name)
   }
 
-  @workload.conditions.push(Condition { link, period, faults })
+  faults
 }
 
 fn parse_fault(item: Str) -> Fault {

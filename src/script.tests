@@ -255,6 +255,8 @@ test problem_in {
   "network: loss nan%"                      => "expected a rate from 0% to 100%, not 'nan%'"
   "network: delay 2s..1s"                   => "the delay '2s..1s' has to give its shorter time first"
   "network: delay 10ms...5s"                => "expected two dots in the delay '10ms...5s'"
+  "network: delay 1s, delay 1s, loss 1%, loss 1%" => "the line has 'loss' twice"
+  "network: loss 1%, loss 1%, repeat 101%"  => "expected a rate from 0% to 100%, not '101%'"
   "link a to a: loss 1%"                    => "a link joins two different hosts"
   "crash a until 1s"                        => "expected '[at TIME] [for TIME]', not 'until 1s'"
   "rerun j k: after 1s"                     => "expected 'rerun [JOB]: ITEM, ...'"
@@ -269,6 +271,7 @@ test problem_in {
   "rerun: double up to 999ms, after 1s"     => "'double up to' can't be shorter than 'after'"
   "rerun: double up to 1s, after 1s"        => "no problem"
   "rerun: limit 0, after 1s, limit 0"       => "the line has 'limit' twice"
+  "rerun: limit 0, limit 0, nap"            => "the line has 'limit' twice"
   "rerun: after 1s, limit -1"               => "expected a whole number, not '-1'"
   "rerun: after 1s, limit 1.5"              => "expected a whole number, not '1.5'"
   "rerun: after -1s"                        => "expected a time in whole milliseconds, such as 20ms or 1.5s, not '-1s'"
