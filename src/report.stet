@@ -13,10 +13,15 @@ pub fn describe_outcome(workload: Workload, outcome: Outcome) -> Text uses nothi
   sections.join("\n")
 }
 
+// Only protection can save a job that's younger than the victim, so the report says "unprotected"
+// just then. Otherwise the victim is simply the youngest, whether or not any job is protected.
+fn passed_over_younger_job(abort: Abort) -> Bool {
+  abort.cycle.any(edge => edge.waiter.number > abort.victim.number)
+}
+
 fn describe_abort(workload: Workload, abort: Abort) -> Text {
   victim = workload.job_name(abort.victim)
-  spares_younger = abort.cycle.any(edge => edge.waiter.number > abort.victim.number)
-  kind = if spares_younger { "unprotected job" } else { "job" }
+  kind = if passed_over_younger_job(abort) { "unprotected job" } else { "job" }
   var text = "{victim} was aborted at {abort.at}, as the youngest {kind} on this cycle:\n"
   for edge in abort.cycle {
     text += "  {workload.job_name(edge.waiter)} {describe_wait(workload, edge)}\n"
@@ -42,16 +47,15 @@ fn job_table(workload: Workload, outcome: Outcome) -> Text {
 }
 
 fn describe_fate(workload: Workload, fate: Fate, latest_run: Int) -> Text {
-  text = match fate {
+  on_run = if latest_run > 1 { ", on run {latest_run}" } else { "" }
+  match fate {
     :not_started => "not started"
-    :working => "still has work to do"
-    :waiting(edge) => "still {describe_wait(workload, edge)}"
-    :pausing => return "waits to start run {latest_run + 1}"
-    :finished(at) => "finished at {at}"
-    :aborted(at) => "aborted at {at}"
+    :working => "still has work to do{on_run}"
+    :waiting(edge) => "still {describe_wait(workload, edge)}{on_run}"
+    :pausing => "waits to start run {latest_run + 1}"
+    :finished(at) => "finished at {at}{on_run}"
+    :aborted(at) => "aborted at {at}{on_run}"
   }
-
-  if latest_run > 1 { "{text}, on run {latest_run}" } else { text }
 }
 
 fn totals(workload: Workload, outcome: Outcome) -> Text {
