@@ -1,13 +1,9 @@
 #!/bin/sh
 # Runs a script that sets the delay of every link among 300 hosts through the built program, $PROGRAM.
 set -e
+. "$(dirname "$0")/helpers.sh"
 
-awk 'BEGIN {
-  for (i = 0; i < 300; i++) printf "host h%d: r%d\n", i, i
-  for (i = 0; i < 300; i++)
-    printf "job j%d on h%d: lock r%d, work 10ms, lock r%d\n", i, i, i, (i + 299) % 300
-}' > ring
-
+ring 300 -1 > ring
 { cat ring; echo 'network: delay 1ms..10ms'; } > one_line
 awk '{ print } END {
   for (i = 0; i < 300; i++)

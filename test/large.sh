@@ -1,30 +1,23 @@
 #!/bin/sh
 # Runs large workloads through the built program, $PROGRAM, on a faulty network.
 set -e
+. "$(dirname "$0")/helpers.sh"
 
 faults='network: loss 10%, repeat 10%, delay 1ms..10ms'
 
-# Prints a cycle of $1 jobs, each on its own host, in which job i waits for job i + $2.
-ring() {
-  awk -v size="$1" -v step="$2" 'BEGIN {
-    for (i = 0; i < size; i++) printf "host h%d: r%d\n", i, i
-    for (i = 0; i < size; i++)
-      printf "job j%d on h%d: lock r%d, work 10ms, lock r%d\n", i, i, i, (i + size + step) % size
-  }'
-  echo "$faults"
-}
+faulty_ring() { ring "$@"; echo "$faults"; }
 
-ring 1000 1 | "$PROGRAM" - > out
+faulty_ring 1000 1 | "$PROGRAM" - > out
 grep -q '^j999 was aborted' out
 grep -qx 'Jobs: 999 finished, 1 aborted, 0 unfinished' out
 
 # Only the oldest job is unprotected.
-{ ring 1000 1; awk 'BEGIN { for (j = 1; j < 1000; j++) printf "protect j%d\n", j }'; } | "$PROGRAM" - > out
+{ faulty_ring 1000 1; awk 'BEGIN { for (j = 1; j < 1000; j++) printf "protect j%d\n", j }'; } | "$PROGRAM" - > out
 grep -q '^j0 was aborted' out
 grep -qx 'Jobs: 999 finished, 1 aborted, 0 unfinished' out
 
 # The costliest shape: each job waits for an older one, so every probe travels as far as it can.
-ring 300 -1 | "$PROGRAM" - > out
+faulty_ring 300 -1 | "$PROGRAM" - > out
 grep -q '^j299 was aborted' out
 grep -qx 'Jobs: 299 finished, 1 aborted, 0 unfinished' out
 
