@@ -5,6 +5,7 @@ import server/scenarios { CommandResult, run_command, start_command, write_file 
 with scenarios
 
 const examples = embed "../examples/"
+const readme: [u8] = embed "../README.md"
 
 // Two jobs that deadlock on one host, and the same two with a host each.
 pub const pair = """
@@ -37,6 +38,14 @@ fn refusal(lines: [Str]) -> Text {
 }
 
 // Options and input
+
+test "README.md shows its example's script and report just as they are" {
+  (_, script) = examples.first_where(((name, _)) => name == "cycle.txt") else panic("it's missing")
+  for text in [script.utf8_lossy(), run_tool("cycle.txt").stdout] {
+    indented = text.lines().map(line => if line.is_empty() { "" } else { "    {line}" })
+    expect readme.contains("\n\n{indented.join("\n")}\n\n")
+  }
+}
 
 test "a script is read from a file, and its last retry line wins" {
   with_tool(() => {
