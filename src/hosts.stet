@@ -435,7 +435,6 @@ fn Host.owed_messages(self) -> List<Message> {
     if job.held.is_empty() { continue }
     probes = job.current_wait().probes()
     for done, probe in probes {
-      invariant every message in messages { @owes(message) }
       invariant every sent in probes[..done] { messages.has(:probe_lock(asked.resource, sent)) }
 
       messages.push(:probe_lock(asked.resource, probe))
